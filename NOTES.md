@@ -1,0 +1,13 @@
+# Notes
+
+## Open questions
+- **Which readings count as going backwards?** SPEC.md rejects one that "goes backwards by more than" half the counter's range. But in 64 bits, a drop of more than 2^63 gives the same reading as a step forward across the wrap, which has to be accepted, so nothing can tell them apart. We take the window to be the 2^63 values from the last reading on, and reject every reading outside it. So a step back of 1 to 2^63 ticks is rejected, and a larger drop is taken for a wrap. Should a small step back, such as skew between CPUs, be tolerated instead?
+- **Which frequencies are supported?** SPEC.md doesn't say. We take every whole number of hertz from 1 to 2^63 - 1.
+
+## Rules that must always hold
+1. A guest's timer never fires before its counter has reached the deadline.
+2. A converted deadline is never more than one host tick late.
+3. No counter value, offset or pair of supported frequencies overflows or crashes the host.
+4. The next timer is the earliest armed one, even across a wrap, so one guest's deadline never hides another's.
+5. Time never runs backwards: a reading that does is rejected, and changes nothing.
+6. Converting a deadline and choosing the next timer never allocate or free memory.
