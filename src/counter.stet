@@ -26,3 +26,21 @@ pub proof fn order_survives_wrapping(first: Int, second: Int, a: u64, b: u64) {
 
   claim is_before(a, b) == (first < second)
 }
+
+// A time on the host: the value of its counter, and how often that has wrapped since the clock was
+// made. Times are in order by `wraps`, and then by `counter`. Only a deadline that has long passed
+// has negative `wraps`.
+pub data HostTime { wraps: Int, counter: u64 }
+
+// Returns the time as one count of host ticks, which doesn't wrap.
+pub fn HostTime.ticks(self) -> i128 {
+  claim shown(result) == @counter
+
+  i128(@wraps) * range + @counter
+}
+
+pub fn HostTime.from_ticks(ticks: i128) -> HostTime {
+  claim result.ticks() == ticks
+
+  HostTime { wraps: Int(ticks >> 64), counter: u64.wrap(ticks) }
+}
