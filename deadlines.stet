@@ -61,3 +61,29 @@ export fn HostClock.now(self) -> HostTime {
 
   HostTime.from_ticks(@elapsed)
 }
+
+// A guest's view of time. It owns no memory, so it can be stored anywhere.
+pub type Guest { offset: u64, hz: Hertz }
+
+// Makes a guest whose counter runs at `hz`, and showed `offset` at the host's time zero.
+export fn Guest.new(offset: u64, hz: u64) -> Guest fails BadFrequency {
+  claim succeeds == (1 <= hz < 1 << 63)
+  claim if succeeds { result.offset == offset and result.hz == hz }
+
+  Guest { offset, hz: scaling.check_frequency(hz) }
+}
+
+// The guest's time at a given time on the host. Both are in ticks, and neither wraps.
+spec fn Guest.ticks_at(self, host_ticks: Int, host_hz: Hertz) -> Int {
+  @offset + (host_ticks * @hz).floor_div(host_hz)
+}
+
+// Returns what the guest's counter showed at the last accepted reading. That's its offset plus
+// `host ticks * guest hz / host hz`, rounded down and wrapped to 64 bits.
+export fn HostClock.guest_counter(self, guest: Guest) -> u64 {
+  claim never allocates
+  claim never frees
+  claim result == shown(guest.ticks_at(@elapsed, @hz))
+
+  guest.offset +% scaling.position_after(@elapsed, @hz, guest.hz).count
+}

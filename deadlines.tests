@@ -1,3 +1,5 @@
+import big { Integer }
+
 const top: u64 = 0xffff_ffff_ffff_ffff
 const gigahertz: u64 = 1_000_000_000
 
@@ -37,4 +39,40 @@ test "a clock that can count no further says so" {
   clock.update(() => top)
   expect clock.update(() => 0) fails :too_many_wraps
   expect clock.now() == HostTime { wraps: (1 << 62) - 1, counter: top }
+}
+
+test "a guest's frequency is from 1 to 2^63 - 1" {
+  expect Guest.new(0, 0) fails :zero
+  expect Guest.new(0, each(half_range, top)) fails :too_high
+  expect Guest.new(0, half_range - 1).hz == half_range - 1
+}
+
+test "a guest's counter is the host's, scaled and rounded down, plus its offset" {
+  clock = HostClock.new(3 * gigahertz, 3_000_000_124)
+  expect clock.guest_counter(Guest.new(0, 24_000_000)) == 24_000_000
+  expect clock.guest_counter(Guest.new(5, 6 * gigahertz)) == 6_000_000_253
+  expect clock.guest_counter(Guest.new(top, gigahertz)) == 1_000_000_040
+}
+
+test "a guest's counter doesn't jump when the host's wraps" {
+  var clock = HostClock.new(3 * gigahertz, top)
+  guest = Guest.new(0, gigahertz)
+  expect clock.guest_counter(guest) == top / 3
+  clock.update(() => 2)
+  expect clock.guest_counter(guest) == top / 3 + 1
+}
+
+// A plain model of the guest's time, in integers of any size.
+fn model_ticks(clock: HostClock, guest: Guest, host_ticks: i128) -> Integer {
+  product = Integer.from_i128(host_ticks).mul(Integer.from_i128(guest.hz))
+  scaled = product.div_rounded(Integer.from_i128(clock.hz), :floor) else panic("hz isn't zero")
+  scaled.add(Integer.from_i128(guest.offset))
+}
+
+fn model_counter(ticks: Integer) -> u64 {
+  u64(ticks.bit_and(Integer.from_i128(top)).to_i128() else panic("it has only 64 bits"))
+}
+
+test "a guest's counter agrees with the model" (clock: HostClock, guest: Guest) {
+  expect clock.guest_counter(guest) == model_counter(model_ticks(clock, guest, clock.elapsed))
 }
