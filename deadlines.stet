@@ -3,7 +3,7 @@
 // A panic in an interrupt handler would take down the host and all of its guests.
 must not panic
 
-import ./src/counter { HostTime, half_range, shown }
+import ./src/counter { HostTime, half_range, range, shown }
 import ./src/scaling { BadFrequency, Elapsed, Hertz }
 
 // Why a reading of the host's counter was rejected.
@@ -86,4 +86,60 @@ export fn HostClock.guest_counter(self, guest: Guest) -> u64 {
   claim result == shown(guest.ticks_at(@elapsed, @hz))
 
   guest.offset +% scaling.position_after(@elapsed, @hz, guest.hz).count
+}
+
+// The guest's time that a deadline stands for. Its counter shows that value once in each wrap, and
+// this is the nearest such time. A tie goes to the future, so that the timer can't be early.
+spec fn HostClock.asked_for(self, guest: Guest, deadline: u64) -> Int {
+  claim shown(result) == deadline
+  claim -half_range < result - guest.ticks_at(@elapsed, @hz) <= half_range
+
+  now = guest.ticks_at(@elapsed, @hz)
+  ahead = shown(deadline - now)
+  if ahead <= half_range { now + ahead } else { now + ahead - range }
+}
+
+// Returns the first host time at which the guest's counter reaches `deadline`. A deadline that's up
+// to 2^63 ticks ahead of `guest_counter` is in the future. Any other has passed, and gives the time
+// when it did.
+export fn HostClock.convert(self, guest: Guest, deadline: u64) -> HostTime {
+  claim never allocates
+  claim never frees
+
+  // It's never early.
+  claim guest.ticks_at(result.ticks(), @hz) >= @asked_for(guest, deadline)
+
+  // It's less than one host tick late, since a tick sooner would have been early.
+  claim guest.ticks_at(result.ticks() - 1, @hz) < @asked_for(guest, deadline)
+
+  position = scaling.position_after(@elapsed, @hz, guest.hz)
+  now = guest.offset +% position.count
+  wait = if deadline == now or counter.is_before(deadline, now) {
+    -scaling.host_ticks_since(now -% deadline, position.phase, @hz, guest.hz)
+  } else {
+    scaling.host_ticks_until(deadline -% now, position.phase, @hz, guest.hz)
+  }
+
+  spec ahead = @asked_for(guest, deadline) - guest.ticks_at(@elapsed, @hz)
+  prove now == shown(guest.ticks_at(@elapsed, @hz))
+  prove ahead
+    == if deadline == now or counter.is_before(deadline, now) {
+      -(now -% deadline)
+    } else {
+      deadline -% now
+    }
+
+  prove (wait - 1) * guest.hz < ahead * @hz - position.phase <= wait * guest.hz
+  proof first_tick_to_reach(guest, @hz, @elapsed, ahead, wait)
+
+  HostTime.from_ticks(@elapsed + wait)
+}
+
+// If `wait` host ticks only just cover the distance to a guest time that's `ahead`, then the guest
+// reaches that time on the last of them.
+proof fn first_tick_to_reach(guest: Guest, host_hz: Hertz, now: Elapsed, ahead: Int, wait: Int) {
+  require (wait - 1) * guest.hz < ahead * host_hz - now * guest.hz % host_hz <= wait * guest.hz
+
+  claim guest.ticks_at(now + wait, host_hz) >= guest.ticks_at(now, host_hz) + ahead
+  claim guest.ticks_at(now + wait - 1, host_hz) < guest.ticks_at(now, host_hz) + ahead
 }
