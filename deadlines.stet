@@ -5,6 +5,7 @@ must not panic
 
 import ./src/counter { HostTime, half_range, range, shown }
 import ./src/scaling { BadFrequency, Elapsed, Hertz }
+import ./src/earliest { Timer, find_earliest, is_earliest }
 
 // Why a reading of the host's counter was rejected.
 pub type BadReading =
@@ -142,4 +143,65 @@ proof fn first_tick_to_reach(guest: Guest, host_hz: Hertz, now: Elapsed, ahead: 
 
   claim guest.ticks_at(now + wait, host_hz) >= guest.ticks_at(now, host_hz) + ahead
   claim guest.ticks_at(now + wait - 1, host_hz) < guest.ticks_at(now, host_hz) + ahead
+}
+
+// A timer's index, and the value of the host's counter at which it's due.
+pub data Alarm { index: Size, counter: u64 }
+
+// The earliest armed timer, and what the host should do about it.
+pub type Next =
+  // No timer is armed.
+  | idle
+  // Fire the timer at this index, disarm it, and ask again.
+  | due(Size)
+  // Arm the real timer with this counter value, which is 1 to 2^63 - 1 ticks after the last
+  // reading.
+  | pending(Alarm)
+  // The timer at this index is 2^63 ticks away or more, so its counter value could be taken for an
+  // earlier time. Don't arm the real timer with that, but ask again after a later `update`.
+  | distant(Size)
+
+// Finds the armed timer with the earliest deadline, or the first of several that tie, and compares
+// it with the last accepted reading.
+export fn HostClock.next_timer(self, timers: [Timer]) -> Next {
+  claim never allocates
+  claim never frees
+  claim terminates
+
+  claim match result {
+    :idle => every timer in timers { not timer.is_armed }
+    :due(index) => is_earliest(timers, index) and timers[index].deadline.ticks() <= @elapsed
+    :pending(alarm) => is_earliest(timers, alarm.index)
+      and 0 < timers[alarm.index].deadline.ticks() - @elapsed < half_range
+      and alarm.counter == shown(timers[alarm.index].deadline.ticks())
+    :distant(index) =>
+      is_earliest(timers, index) and timers[index].deadline.ticks() - @elapsed >= half_range
+  }
+
+  // No other timer, whatever its deadline, can keep the host from seeing that one is due.
+  claim every timer in timers {
+    if timer.is_armed and timer.deadline.ticks() <= @elapsed { result is :due(_) }
+  }
+
+  index = find_earliest(timers) else return :idle
+  deadline = timers[index].deadline
+  if deadline.ticks() <= @elapsed { return :due(index) }
+  if deadline.ticks() >= @elapsed + half_range { return :distant(index) }
+  :pending(Alarm { index, counter: deadline.counter })
+}
+
+// A converted deadline counts as due at just those times when the guest's counter has reached it.
+pub proof fn due_once_reached(clock: HostClock, guest: Guest, deadline: u64, host_ticks: Int) {
+  claim (clock.convert(guest, deadline).ticks() <= host_ticks)
+    == (guest.ticks_at(host_ticks, clock.hz) >= clock.asked_for(guest, deadline))
+
+  converted = clock.convert(guest, deadline).ticks()
+  guest_time_only_rises(guest, clock.hz, converted, host_ticks)
+  guest_time_only_rises(guest, clock.hz, host_ticks, converted - 1)
+}
+
+proof fn guest_time_only_rises(guest: Guest, host_hz: Hertz, first: Int, second: Int) {
+  claim if first <= second {
+    guest.ticks_at(first, host_hz) <= guest.ticks_at(second, host_hz)
+  }
 }

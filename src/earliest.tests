@@ -1,0 +1,32 @@
+fn armed(ticks: i128) -> Timer {
+  Timer { is_armed: true, deadline: HostTime.from_ticks(ticks) }
+}
+
+test "timers that aren't armed are left out" {
+  disarmed = Timer { ..armed(1), is_armed: false }
+  expect find_earliest([]) is none
+  expect find_earliest([disarmed]) is none
+  expect find_earliest([disarmed, armed(9), armed(5), disarmed]) == 2
+}
+
+test "a deadline before a wrap is earlier than one after it" {
+  expect find_earliest([armed((1 << 64) + 1), armed((1 << 64) - 1)]) == 1
+  expect find_earliest([armed(0), armed(-1)]) == 1
+}
+
+test "a tie goes to the lowest index" {
+  ticks = each(i128.min_value(), 7, i128.max_value())
+  expect find_earliest([armed(ticks), armed(ticks)]) == 0
+}
+
+test "the earliest timer is the first after a stable sort" (timers: List<Timer>) {
+  var order = List<(Int, u64, Int)>()
+  for index, timer in timers {
+    if timer.is_armed {
+      order.push((timer.deadline.wraps, timer.deadline.counter, index))
+    }
+  }
+
+  order.sort()
+  expect (find_earliest(timers) else -1) == (order.first().map(entry => entry.2) else -1)
+}
