@@ -45,6 +45,53 @@ static void move_to(Host *host, __int128 ticks) {
   CHECK(ticks_of(deadlines_HostClock_now(&host->clock)) == ticks);
 }
 
+typedef struct {
+  uint64_t offset, hz;
+  deadlines_Guest handle;
+} Guest;
+
+static Guest new_guest(uint64_t offset, uint64_t hz) {
+  deadlines_GuestOrBadFrequency made = deadlines_Guest_new(offset, hz);
+  CHECK(made.kind == deadlines_GuestOrBadFrequency_ok);
+  return (Guest){.offset = offset, .hz = hz, .handle = made.ok};
+}
+
+// A guest's time without wrapping. A fast guest on a slow host needs all 128 bits.
+typedef unsigned __int128 GuestTicks;
+
+// Works out a guest's time apart from the library. Taking whole seconds first keeps it in range.
+static GuestTicks guest_ticks_at(const Host *host, const Guest *guest, __int128 host_ticks) {
+  CHECK(host_ticks >= 0);
+  GuestTicks seconds = host_ticks / host->hz, rest = host_ticks % host->hz;
+  return guest->offset + seconds * guest->hz + rest * guest->hz / host->hz;
+}
+
+// Makes a guest whose counter wraps in this many seconds.
+static Guest guest_wrapping_in(const Host *host, uint64_t hz, uint64_t seconds) {
+  Guest without_offset = new_guest(0, hz);
+  return new_guest(0 - seconds * hz - (uint64_t)guest_ticks_at(host, &without_offset, host->ticks), hz);
+}
+
+// Arms a timer for a guest time, and checks that it's set for the first host tick that reaches it.
+static deadlines_Timer arm(const Host *host, const Guest *guest, GuestTicks asked) {
+  deadlines_HostTime deadline = deadlines_HostClock_convert(&host->clock, &guest->handle, (uint64_t)asked);
+  CHECK(guest_ticks_at(host, guest, ticks_of(deadline)) >= asked);
+  CHECK(guest_ticks_at(host, guest, ticks_of(deadline) - 1) < asked);
+  return (deadlines_Timer){.is_armed = true, .deadline = deadline};
+}
+
+static deadlines_Next next_timer(const Host *host, const deadlines_Timer *timers, size_t count) {
+  return deadlines_HostClock_next_timer(&host->clock, (deadlines_TimerSlice){timers, count});
+}
+
+static uint64_t random_below(uint64_t limit) {
+  static uint64_t state = 1;
+  state ^= state << 13;
+  state ^= state >> 7;
+  state ^= state << 17;
+  return state % limit;
+}
+
 static void test_order_across_a_wrap(void) {
   CHECK(deadlines_is_before(UINT64_MAX, 0));
   CHECK(!deadlines_is_before(0, UINT64_MAX));
@@ -55,6 +102,10 @@ static void test_bad_frequencies(void) {
   deadlines_HostClockOrBadFrequency clock = deadlines_HostClock_new(0, 0);
   CHECK(clock.kind == deadlines_HostClockOrBadFrequency_failed);
   CHECK(clock.failed == deadlines_BadFrequency_zero);
+
+  deadlines_GuestOrBadFrequency guest = deadlines_Guest_new(0, HALF_RANGE);
+  CHECK(guest.kind == deadlines_GuestOrBadFrequency_failed);
+  CHECK(guest.failed == deadlines_BadFrequency_too_high);
 }
 
 static void test_backwards_reading(void) {
@@ -75,9 +126,86 @@ static void test_backwards_reading(void) {
   CHECK(host.reads == 6);  // One for each update.
 }
 
+// Runs guests that keep setting their timers for 20 simulated seconds, during which every counter
+// wraps at least once, and the fastest do so every two seconds.
+static void test_wrapping_guests(uint64_t host_hz) {
+  enum { GUESTS = 6 };
+  const uint64_t frequencies[GUESTS] = {1, 32768, 19200000, 2900000001, (HALF_RANGE >> 1) + 1, HALF_RANGE - 1};
+  Host host = new_host(host_hz, 0 - host_hz);
+  __int128 end = host.ticks + (__int128)20 * host_hz, last_fired = 0;
+
+  Guest guests[GUESTS];
+  deadlines_Timer timers[GUESTS];
+  GuestTicks asked[GUESTS], first_asked[GUESTS];
+  for (int i = 0; i < GUESTS; i++) {
+    guests[i] = guest_wrapping_in(&host, frequencies[i], 2);
+    first_asked[i] = asked[i] = guest_ticks_at(&host, &guests[i], host.ticks) + 1;
+    timers[i] = arm(&host, &guests[i], asked[i]);
+  }
+
+  while (host.ticks < end) {
+    deadlines_Next next = next_timer(&host, timers, GUESTS);
+    if (next.kind == deadlines_Next_due) {
+      int i = (int)next.due;
+      GuestTicks now = guest_ticks_at(&host, &guests[i], host.ticks);
+      CHECK(deadlines_HostClock_guest_counter(&host.clock, &guests[i].handle) == (uint64_t)now);
+      CHECK(now >= asked[i]);
+      CHECK(ticks_of(timers[i].deadline) >= last_fired);
+      last_fired = ticks_of(timers[i].deadline);
+      asked[i] = now + 1 + random_below(frequencies[i] / 100 + 1);
+      timers[i] = arm(&host, &guests[i], asked[i]);
+      continue;
+    }
+
+    // Sleep until the real timer goes off. No guest may reach its deadline before then.
+    CHECK(next.kind == deadlines_Next_pending);
+    __int128 alarm = host.ticks + (next.pending.counter - (uint64_t)host.ticks);
+    CHECK(alarm == ticks_of(timers[next.pending.index].deadline));
+    for (int i = 0; i < GUESTS; i++) CHECK(guest_ticks_at(&host, &guests[i], alarm - 1) < asked[i]);
+
+    // Half of the interrupts come up to 5 ms late, so that several timers are due at once.
+    move_to(&host, alarm + random_below(2) * random_below(host_hz / 200 + 1));
+  }
+
+  CHECK(deadlines_HostClock_now(&host.clock).wraps > 0);
+  for (int i = 0; i < GUESTS; i++) CHECK(asked[i] >> 64 > first_asked[i] >> 64);
+}
+
+static void test_distant_deadline(void) {
+  Host host = new_host(3 * GHZ, 1000);
+  Guest guest = new_guest(0, 32768);
+  deadlines_Timer timers[2] = {0};
+  CHECK(next_timer(&host, timers, 2).kind == deadlines_Next_idle);
+  CHECK(next_timer(&host, NULL, 0).kind == deadlines_Next_idle);
+
+  timers[1] = arm(&host, &guest, HALF_RANGE);
+  deadlines_Next next = next_timer(&host, timers, 2);
+  CHECK(next.kind == deadlines_Next_distant && next.distant == 1);
+}
+
+static void test_a_million_timers(void) {
+  enum { COUNT = 1000000, EARLIEST = 765432 };
+  static deadlines_Timer timers[COUNT];
+  Host host = new_host(3 * GHZ, UINT64_MAX - GHZ);
+  for (int i = 0; i < COUNT; i++) {
+    Guest guest = new_guest(random_below(UINT64_MAX), 1000 + random_below(5 * GHZ));
+    uint64_t ahead = i == EARLIEST ? 1 : guest.hz / 10 + random_below(guest.hz);
+    timers[i] = arm(&host, &guest, guest_ticks_at(&host, &guest, host.ticks) + ahead);
+  }
+
+  deadlines_Next next = next_timer(&host, timers, COUNT);
+  CHECK(next.kind == deadlines_Next_pending && next.pending.index == EARLIEST);
+}
+
 int main(void) {
   test_order_across_a_wrap();
   test_bad_frequencies();
   test_backwards_reading();
+  test_wrapping_guests(1);
+  test_wrapping_guests(24000000);
+  test_wrapping_guests(3 * GHZ);
+  test_wrapping_guests(HALF_RANGE - 25);
+  test_distant_deadline();
+  test_a_million_timers();
   puts("The C tests passed.");
 }
