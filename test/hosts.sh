@@ -16,3 +16,7 @@ fi
 
 cc $flags hosts/c/tests.c dist/deadlines.o -o dist/tests
 dist/tests
+
+cc $flags hosts/c/demo.c dist/deadlines.o -o dist/demo
+dist/demo > dist/demo.txt
+diff hosts/c/demo.expected dist/demo.txt
