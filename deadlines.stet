@@ -122,7 +122,6 @@ export fn HostClock.convert(self, guest: Guest, deadline: u64) -> HostTime {
   }
 
   spec ahead = @asked_for(guest, deadline) - guest.ticks_at(@elapsed, @hz)
-  prove now == shown(guest.ticks_at(@elapsed, @hz))
   prove ahead
     == if deadline == now or counter.is_before(deadline, now) {
       -(now -% deadline)
@@ -196,7 +195,11 @@ pub proof fn due_once_reached(clock: HostClock, guest: Guest, deadline: u64, hos
     == (guest.ticks_at(host_ticks, clock.hz) >= clock.asked_for(guest, deadline))
 
   converted = clock.convert(guest, deadline).ticks()
+
+  // The guest has reached the deadline from then on.
   guest_time_only_rises(guest, clock.hz, converted, host_ticks)
+
+  // It hadn't at any time before.
   guest_time_only_rises(guest, clock.hz, host_ticks, converted - 1)
 }
 

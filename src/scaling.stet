@@ -39,9 +39,11 @@ pub fn position_after(elapsed: Elapsed, host_hz: Hertz, guest_hz: Hertz) -> Posi
   (count, phase) = carry.div_wide(lower.low, host_hz)
 
   spec quotient = _wraps.value() * range + count
-  prove elapsed * guest_hz == upper.value() * range + lower.low
+
+  // The two steps of the long division together divide the whole product.
   prove elapsed * guest_hz == quotient * host_hz + phase
   prove elapsed * guest_hz / host_hz == quotient
+
   Position { count, phase }
 }
 
