@@ -11,3 +11,10 @@
 4. The next timer is the earliest armed one, even across a wrap, so one guest's deadline never hides another's.
 5. Time never runs backwards: a reading that does is rejected, and changes nothing.
 6. Converting a deadline and choosing the next timer never allocate or free memory.
+
+## Other rules
+- The host's time zero is when its counter last showed 0, as of the reading that the clock was made with. So two clocks that were made either side of a wrap disagree about a guest's counter.
+- A deadline that's 1 to 2^63 ticks ahead of the guest's counter is in the future. Any other has passed, and converts to the time when it did, so overdue timers keep their order.
+- Of timers with the same host deadline, the one with the lowest index is next.
+- A timer stays due until the host disarms it or sets it again.
+- After a rejected reading the clock stands still, until a reading is at or after the last good one. If the counter was reset for good, make a new clock, new offsets and new deadlines.
