@@ -3,6 +3,8 @@
 // A panic in an interrupt handler would take down the host and all of its guests.
 must not panic
 
+part src/promises
+
 import ./src/counter { HostTime, half_range, range, shown }
 import ./src/scaling { BadFrequency, Elapsed, Hertz }
 import ./src/earliest { Timer, find_earliest, is_earliest }
@@ -16,8 +18,6 @@ pub type BadReading =
 
 // The host's time as of its last accepted reading. It owns no memory, so it can be stored anywhere.
 pub type HostClock { hz: Hertz, elapsed: Elapsed }
-  // Time never runs backwards.
-  claim every method { @elapsed >= old @elapsed and @hz == old @hz }
 
 // Makes a clock for a host counter that runs at `hz` and now shows `reading`.
 export fn HostClock.new(hz: u64, reading: u64) -> HostClock fails BadFrequency {
@@ -31,25 +31,35 @@ export fn HostClock.new(hz: u64, reading: u64) -> HostClock fails BadFrequency {
 // nothing. Call this at the start of each interrupt or trap, and at least every 2^63 - 1 host
 // ticks.
 export fn HostClock.update(edit self, read_counter: fn() -> u64) fails BadReading {
-  @accept(read_counter())
-}
+  // Time never runs backwards.
+  claim @elapsed >= old @elapsed and @hz == old @hz
 
-// This is apart from `update` because no claim can cover what the host's function does.
-fn HostClock.accept(edit self, reading: u64) fails BadReading {
-  spec ahead = shown(reading - old @elapsed)
+  // A rejected reading changes nothing.
+  claim if fails { identical(self, old self) }
 
-  claim never allocates
-  claim never frees
-
-  claim if ahead >= half_range {
-    fails :went_backwards
-  } else if old @elapsed + ahead >= 1 << 126 {
-    fails :too_many_wraps
-  } else {
-    succeeds and @elapsed == old @elapsed + ahead and @now().counter == reading
+  // The counter is read once, and that reading is accepted unless it's behind the last one.
+  claim take_reading.calls.size == 1
+  claim every take_reading(_) returned reading {
+    ahead = shown(reading - old @elapsed)
+    if ahead >= 1 << 63 {
+      fails :went_backwards
+    } else if old @elapsed + ahead >= 1 << 126 {
+      fails :too_many_wraps
+    } else {
+      succeeds and @elapsed == old @elapsed + ahead and @now().counter == reading
+    }
   }
 
-  claim if fails { identical(self, old self) }
+  @accept(take_reading(read_counter))
+}
+
+// A claim can't name the calls of a parameter, so `update` makes its call through this.
+fn take_reading(read_counter: fn() -> u64) -> u64 { read_counter() }
+
+// This is apart from `update` because a claim about memory can't cover the host's function.
+fn HostClock.accept(edit self, reading: u64) fails BadReading {
+  claim never allocates
+  claim never frees
 
   step = reading -% @now().counter
   if step >= half_range { fail :went_backwards }

@@ -3,7 +3,23 @@
 set -eu
 
 flags="-O2 -Wall -Wextra -Werror -iquote dist/c"
-stet build deadlines.stet --lib c --freestanding -o dist/c
+
+# Only a release says in the header which claims were proved, and it's what a host links.
+stet release deadlines.stet --lib c --freestanding -o dist/c
+if grep -A 3 'not proved' dist/c/deadlines.h; then
+  echo "The header tells its readers that those claims aren't proved."
+  exit 1
+fi
+
+# Each export that can change a clock has to claim that time never runs backwards. This stands in
+# for a `claim every method`, which a header always lists as not proved.
+awk -v RS= '/[(]deadlines_HostClock [*]self|, deadlines_HostClock [*]/ {
+  if (index($0, "elapsed >= old")) claimed++; else { print; unclaimed++ }
+} END { exit unclaimed || !claimed }' dist/c/deadlines.h || {
+  echo "An export may turn the clock back."
+  exit 1
+}
+
 cc -O2 -ffreestanding -c dist/c/deadlines_rt.c -o dist/deadlines_rt.o
 
 # The library must link without an allocator, or anything else from the C library but these.
