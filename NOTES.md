@@ -3,6 +3,7 @@
 ## Open questions
 - **Which readings count as going backwards?** SPEC.md rejects one that "goes backwards by more than" half the counter's range. But in 64 bits, a drop of more than 2^63 gives the same reading as a step forward across the wrap, which has to be accepted, so nothing can tell them apart. We take the window to be the 2^63 values from the last reading on, and reject every reading outside it. So a step back of 1 to 2^63 ticks is rejected, and a larger drop is taken for a wrap. Should a small step back, such as skew between CPUs, be tolerated instead?
 - **Which frequencies are supported?** SPEC.md doesn't say. We take every whole number of hertz from 1 to 2^63 - 1.
+- **What should a clock or a guest that's all zeros do?** SPEC.md doesn't say. We treat it as stopped (rule 7), so that `convert` and `guest_counter` can't fail. But then a host that forgets `Guest_new` only sees a timer that never fires. Should those two calls return a failure instead, which every caller would have to check?
 
 ## Rules that must always hold
 1. A guest's timer never fires before its counter has reached the deadline.
@@ -11,6 +12,7 @@
 4. The next timer is the earliest armed one, even across a wrap, so one guest's deadline never hides another's.
 5. Time never runs backwards: a reading that does is rejected, and changes nothing.
 6. Converting a deadline and choosing the next timer never allocate or free memory.
+7. A clock or a guest that's all zeros never crashes the host, and a timer that's set with one never fires.
 
 ## Other rules
 - The host's time zero is when its counter last showed 0, as of the reading that the clock was made with. So two clocks that were made either side of a wrap disagree about a guest's counter.

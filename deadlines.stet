@@ -5,8 +5,8 @@ must not panic
 
 part src/promises
 
-import ./src/counter { HostTime, half_range, range, shown }
-import ./src/scaling { BadFrequency, Elapsed, Hertz }
+import ./src/counter { HostTime, end_of_time, half_range, range, shown }
+import ./src/scaling { BadFrequency, Elapsed, Hertz, HertzOrZero }
 import ./src/earliest { Timer, find_earliest, is_earliest }
 
 // Why a reading of the host's counter was rejected.
@@ -15,9 +15,13 @@ pub type BadReading =
   | went_backwards
   // The counter has wrapped 2^62 times, which takes 290 billion years at the highest frequency.
   | too_many_wraps
+  // The clock is all zeros, and wasn't made by `HostClock.new`.
+  | zeroed_clock
 
 // The host's time as of its last accepted reading. It owns no memory, so it can be stored anywhere.
-pub type HostClock { hz: Hertz, elapsed: Elapsed }
+// One that's all zeros is stopped: it rejects every reading, and no deadline that it converts is
+// ever due.
+pub type HostClock { hz: HertzOrZero, elapsed: Elapsed }
 
 // Makes a clock for a host counter that runs at `hz` and now shows `reading`.
 export fn HostClock.new(hz: u64, reading: u64) -> HostClock fails BadFrequency {
@@ -41,7 +45,9 @@ export fn HostClock.update(edit self, read_counter: fn() -> u64) fails BadReadin
   claim take_reading.calls.size == 1
   claim every take_reading(_) returned reading {
     ahead = shown(reading - old @elapsed)
-    if ahead >= 1 << 63 {
+    if @hz == 0 {
+      fails :zeroed_clock
+    } else if ahead >= 1 << 63 {
       fails :went_backwards
     } else if old @elapsed + ahead >= 1 << 126 {
       fails :too_many_wraps
@@ -61,6 +67,7 @@ fn HostClock.accept(edit self, reading: u64) fails BadReading {
   claim never allocates
   claim never frees
 
+  if @hz == 0 { fail :zeroed_clock }
   step = reading -% @now().counter
   if step >= half_range { fail :went_backwards }
   @elapsed = Elapsed.of(@elapsed + step) else fail :too_many_wraps
@@ -73,8 +80,9 @@ export fn HostClock.now(self) -> HostTime {
   HostTime.from_ticks(@elapsed)
 }
 
-// A guest's view of time. It owns no memory, so it can be stored anywhere.
-pub type Guest { offset: u64, hz: Hertz }
+// A guest's view of time. It owns no memory, so it can be stored anywhere. One that's all
+// zeros is stopped: its counter stays at 0, and none of its deadlines is ever due.
+pub type Guest { offset: u64, hz: HertzOrZero }
 
 // Makes a guest whose counter runs at `hz`, and showed `offset` at the host's time zero.
 export fn Guest.new(offset: u64, hz: u64) -> Guest fails BadFrequency {
@@ -84,24 +92,32 @@ export fn Guest.new(offset: u64, hz: u64) -> Guest fails BadFrequency {
   Guest { offset, hz: scaling.check_frequency(hz) }
 }
 
+// Whether the guest's counter runs, as it does if both were made by `new` and not just zeroed.
+spec fn HostClock.runs(self, guest: Guest) -> Bool { @hz > 0 and guest.hz > 0 }
+
 // The guest's time at a given time on the host. Both are in ticks, and neither wraps.
 spec fn Guest.ticks_at(self, host_ticks: Int, host_hz: Hertz) -> Int {
   @offset + (host_ticks * @hz).floor_div(host_hz)
 }
 
 // Returns what the guest's counter showed at the last accepted reading. That's its offset plus
-// `host ticks * guest hz / host hz`, rounded down and wrapped to 64 bits.
+// `host ticks * guest hz / host hz`, rounded down and wrapped to 64 bits. If the clock or the guest
+// is all zeros, it's just the offset.
 export fn HostClock.guest_counter(self, guest: Guest) -> u64 {
   claim never allocates
   claim never frees
-  claim result == shown(guest.ticks_at(@elapsed, @hz))
+  claim if @runs(guest) { result == shown(guest.ticks_at(@elapsed, @hz)) }
+  claim if not @runs(guest) { result == guest.offset }
 
+  if @hz == 0 or guest.hz == 0 { return guest.offset }
   guest.offset +% scaling.position_after(@elapsed, @hz, guest.hz).count
 }
 
 // The guest's time that a deadline stands for. Its counter shows that value once in each wrap, and
 // this is the nearest such time. A tie goes to the future, so that the timer can't be early.
 spec fn HostClock.asked_for(self, guest: Guest, deadline: u64) -> Int {
+  require @runs(guest)
+
   claim shown(result) == deadline
   claim -half_range < result - guest.ticks_at(@elapsed, @hz) <= half_range
 
@@ -112,17 +128,25 @@ spec fn HostClock.asked_for(self, guest: Guest, deadline: u64) -> Int {
 
 // Returns the first host time at which the guest's counter reaches `deadline`. A deadline that's up
 // to 2^63 ticks ahead of `guest_counter` is in the future. Any other has passed, and gives the time
-// when it did.
+// when it did. If the clock or the guest is all zeros, this gives the latest time that there is,
+// which is never due. No other deadline has that value.
 export fn HostClock.convert(self, guest: Guest, deadline: u64) -> HostTime {
   claim never allocates
   claim never frees
 
   // It's never early.
-  claim guest.ticks_at(result.ticks(), @hz) >= @asked_for(guest, deadline)
+  claim if @runs(guest) {
+    guest.ticks_at(result.ticks(), @hz) >= @asked_for(guest, deadline)
+  }
 
   // It's less than one host tick late, since a tick sooner would have been early.
-  claim guest.ticks_at(result.ticks() - 1, @hz) < @asked_for(guest, deadline)
+  claim if @runs(guest) {
+    guest.ticks_at(result.ticks() - 1, @hz) < @asked_for(guest, deadline)
+  }
 
+  claim (result == end_of_time) == not @runs(guest)
+
+  if @hz == 0 or guest.hz == 0 { return end_of_time }
   position = scaling.position_after(@elapsed, @hz, guest.hz)
   now = guest.offset +% position.count
   wait = if deadline == now or counter.is_before(deadline, now) {
@@ -201,6 +225,8 @@ export fn HostClock.next_timer(self, timers: [Timer]) -> Next {
 
 // A converted deadline counts as due at just those times when the guest's counter has reached it.
 pub proof fn due_once_reached(clock: HostClock, guest: Guest, deadline: u64, host_ticks: Int) {
+  require clock.runs(guest)
+
   claim (clock.convert(guest, deadline).ticks() <= host_ticks)
     == (guest.ticks_at(host_ticks, clock.hz) >= clock.asked_for(guest, deadline))
 

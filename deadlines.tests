@@ -73,7 +73,11 @@ fn model_counter(ticks: Integer) -> u64 {
   u64(ticks.bit_and(Integer.from_i128(top)).to_i128() else panic("it has only 64 bits"))
 }
 
-test "a guest's counter agrees with the model" (clock: HostClock, guest: Guest) {
+// The model is of those that `new` makes. Zeroed ones have their own tests.
+type MadeClock = HostClock where it.hz > 0
+type MadeGuest = Guest where it.hz > 0
+
+test "a guest's counter agrees with the model" (clock: MadeClock, guest: MadeGuest) {
   expect clock.guest_counter(guest) == model_counter(model_ticks(clock, guest, clock.elapsed))
 }
 
@@ -123,7 +127,7 @@ fn converts_exactly(clock: HostClock, guest: Guest, behind: Int) -> Bool {
     and model_ticks(clock, guest, ticks - 1).compare(asked) < 0
 }
 
-test "conversion agrees with the model" (clock: HostClock, guest: Guest, behind: Int) {
+test "conversion agrees with the model" (clock: MadeClock, guest: MadeGuest, behind: Int) {
   expect converts_exactly(clock, guest, behind)
 }
 
@@ -180,4 +184,27 @@ test "a timer stays due however long it's left" {
     clock.update(() => u64(step % 4) << 62)
     expect clock.next_timer(timers) == :due(0)
   }
+}
+
+const zeroed_clock = HostClock { hz: 0, elapsed: 0 }
+const zeroed_guest = Guest { offset: 0, hz: 0 }
+
+test "a zeroed guest's counter stays at 0, and its timer never fires" (clock: HostClock, at: u64) {
+  expect clock.guest_counter(zeroed_guest) == 0
+  expect clock.convert(zeroed_guest, at) == end_of_time
+  expect clock.next_timer([clock.timer(zeroed_guest, at)]) == :distant(0)
+}
+
+test "a zeroed guest's timer doesn't hide another's" {
+  clock = HostClock.new(gigahertz, 1000)
+  timers = [clock.timer(zeroed_guest, 0), clock.timer(Guest.new(0, gigahertz), 1001)]
+  expect clock.next_timer(timers) == :pending(Alarm { index: 1, counter: 1001 })
+}
+
+test "a zeroed clock rejects every reading, and its guests stand still" (guest: Guest, at: u64) {
+  var clock = zeroed_clock
+  expect clock.update(() => at) fails :zeroed_clock
+  expect clock.now().ticks() == 0
+  expect clock.guest_counter(guest) == guest.offset
+  expect clock.convert(guest, at) == end_of_time
 }

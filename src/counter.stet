@@ -32,6 +32,9 @@ pub proof fn order_survives_wrapping(first: Int, second: Int, a: u64, b: u64) {
 // has negative `wraps`.
 pub data HostTime { wraps: Int, counter: u64 }
 
+// A time that no clock reaches.
+pub const end_of_time = HostTime { wraps: Int.max_value(), counter: u64.max_value() }
+
 // Returns the time as one count of host ticks, which doesn't wrap.
 pub fn HostTime.ticks(self) -> i128 {
   claim shown(result) == @counter

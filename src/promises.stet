@@ -6,7 +6,7 @@ part of deadlines
 // If the host's time has really moved on by less than half the range, the clock keeps up with it
 // exactly, even across a wrap.
 pub fn keeps_up(edit clock: HostClock, step: u64) -> Bool {
-  require step < 1 << 63, clock.elapsed + step < 1 << 126
+  require clock.hz > 0, step < 1 << 63, clock.elapsed + step < 1 << 126
 
   claim succeeds and result
 
@@ -18,7 +18,7 @@ pub fn keeps_up(edit clock: HostClock, step: u64) -> Bool {
 // If the counter has really gone back by up to half the range, the host is told, and time stands
 // still.
 pub fn notices_a_step_back(edit clock: HostClock, step: u64) -> Bool {
-  require 0 < step <= 1 << 63
+  require clock.hz > 0, 0 < step <= 1 << 63
 
   claim result
 
@@ -28,4 +28,19 @@ pub fn notices_a_step_back(edit clock: HostClock, step: u64) -> Bool {
   }
 
   false
+}
+
+// A timer that was set with a zeroed clock or guest never fires, whichever clock is asked.
+pub proof fn zeroed_never_fires(
+  clock: HostClock,
+  guest: Guest,
+  deadline: u64,
+  later: HostClock,
+  timers: [Timer],
+  index: Size,
+) {
+  require not clock.runs(guest)
+  require index < timers.size, timers[index].deadline == clock.convert(guest, deadline)
+
+  claim later.next_timer(timers) != :due(index)
 }

@@ -8,6 +8,10 @@ import ./counter { half_range, range, shown }
 pub type Hertz = u64 where 1 <= it < 1 << 63
 pub type Elapsed = i128 where 0 <= it < 1 << 126
 
+// What a clock or a guest stores. Nothing tests the bytes of one that C passes in, so the type has
+// to allow for a host that has only zeroed them.
+pub type HertzOrZero = u64 where it < 1 << 63
+
 // A frequency wasn't from 1 to 2^63 - 1 hertz.
 pub type BadFrequency = zero | too_high
 

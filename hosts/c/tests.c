@@ -183,6 +183,35 @@ static void test_distant_deadline(void) {
   CHECK(next.kind == deadlines_Next_distant && next.distant == 1);
 }
 
+// A host may zero its guests and its clock along with its timers, and use one before it's made.
+static void test_zeroed_clock_and_guest(void) {
+  static deadlines_HostClock zeroed_clock;
+  static deadlines_Guest zeroed_guest;
+  Host host = new_host(3 * GHZ, 1000);
+  Guest guest = new_guest(7, GHZ);
+
+  const struct { const deadlines_HostClock *clock; const deadlines_Guest *guest; uint64_t shows; } pairs[] = {
+      {&host.clock, &zeroed_guest, 0},
+      {&zeroed_clock, &guest.handle, 7},
+      {&zeroed_clock, &zeroed_guest, 0},
+  };
+  const uint64_t deadlines[] = {0, 1, 7, HALF_RANGE, UINT64_MAX};
+  for (size_t i = 0; i < 3; i++) {
+    CHECK(deadlines_HostClock_guest_counter(pairs[i].clock, pairs[i].guest) == pairs[i].shows);
+    for (size_t j = 0; j < 5; j++) {
+      deadlines_Timer timer = {true, deadlines_HostClock_convert(pairs[i].clock, pairs[i].guest, deadlines[j])};
+      CHECK(timer.deadline.wraps == INT64_MAX && timer.deadline.counter == UINT64_MAX);
+      deadlines_Next next = deadlines_HostClock_next_timer(pairs[i].clock, (deadlines_TimerSlice){&timer, 1});
+      CHECK(next.kind == deadlines_Next_distant);
+    }
+  }
+
+  deadlines_NothingOrBadReading update = deadlines_HostClock_update(&zeroed_clock, read_counter, &host);
+  CHECK(update.kind == deadlines_NothingOrBadReading_failed);
+  CHECK(update.failed == deadlines_BadReading_zeroed_clock);
+  CHECK(ticks_of(deadlines_HostClock_now(&zeroed_clock)) == 0);
+}
+
 static void test_a_million_timers(void) {
   enum { COUNT = 1000000, EARLIEST = 765432 };
   static deadlines_Timer timers[COUNT];
@@ -206,6 +235,7 @@ int main(void) {
   test_wrapping_guests(3 * GHZ);
   test_wrapping_guests(HALF_RANGE - 25);
   test_distant_deadline();
+  test_zeroed_clock_and_guest();
   test_a_million_timers();
   puts("The C tests passed.");
 }
