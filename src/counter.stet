@@ -6,6 +6,9 @@ pub const range: i128 = 1 << 64
 // Two values can only be put in order if they're less than this far apart.
 pub const half_range: u64 = 1 << 63
 
+// Claims share these two with the code that they judge, so a slip in one would change both.
+claim range == u64.max_value() + 1 and half_range * 2 == range
+
 // What a counter shows when it has counted this many ticks from zero.
 pub spec fn shown(ticks: Int) -> Int { ticks.floor_mod(range) }
 
@@ -37,7 +40,8 @@ pub const end_of_time = HostTime { wraps: Int.max_value(), counter: u64.max_valu
 
 // Returns the time as one count of host ticks, which doesn't wrap.
 pub fn HostTime.ticks(self) -> i128 {
-  claim shown(result) == @counter
+  // Claims order times by this, so it has to agree with the fields that C reads.
+  claim shown(result) == @counter and result.floor_div(range) == @wraps
 
   i128(@wraps) * range + @counter
 }

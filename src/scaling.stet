@@ -16,6 +16,14 @@ pub type HertzOrZero = u64 where it < 1 << 63
 pub type BadFrequency = zero | too_high
 
 pub fn check_frequency(hz: u64) -> Hertz fails BadFrequency {
+  claim if hz == 0 {
+    fails :zero
+  } else if hz >= 1 << 63 {
+    fails :too_high
+  } else {
+    succeeds and result == hz
+  }
+
   if hz == 0 { fail :zero }
   Hertz.of(hz) else fail :too_high
 }

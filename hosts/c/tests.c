@@ -11,6 +11,13 @@
     }                                                                           \
   } while (0)
 
+// A release only defines these for a call that always returns, with no panic, heap or recursion.
+#if !defined deadlines_stet_finishes_HostClock_convert || !defined deadlines_stet_finishes_HostClock_next_timer || \
+    !defined deadlines_stet_finishes_HostClock_guest_counter || !defined deadlines_stet_finishes_HostClock_now ||  \
+    !defined deadlines_stet_finishes_is_before
+#error "A call on the interrupt path may not finish."
+#endif
+
 #define GHZ UINT64_C(1000000000)
 #define HALF_RANGE (UINT64_C(1) << 63)
 
