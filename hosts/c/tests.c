@@ -68,9 +68,9 @@ typedef unsigned __int128 GuestTicks;
 
 // Works out a guest's time apart from the library. Taking whole seconds first keeps it in range.
 static GuestTicks guest_ticks_at(const Host *host, const Guest *guest, __int128 host_ticks) {
-  CHECK(host_ticks >= 0);
-  GuestTicks seconds = host_ticks / host->hz, rest = host_ticks % host->hz;
-  return guest->offset + seconds * guest->hz + rest * guest->hz / host->hz;
+  __int128 seconds = host_ticks / host->hz, rest = host_ticks % host->hz;
+  if (rest < 0) seconds--, rest += host->hz;
+  return guest->offset + (GuestTicks)seconds * guest->hz + rest * guest->hz / host->hz;
 }
 
 // Makes a guest whose counter wraps in this many seconds.
@@ -82,8 +82,10 @@ static Guest guest_wrapping_in(const Host *host, uint64_t hz, uint64_t seconds) 
 // Arms a timer for a guest time, and checks that it's set for the first host tick that reaches it.
 static deadlines_Timer arm(const Host *host, const Guest *guest, GuestTicks asked) {
   deadlines_HostTime deadline = deadlines_HostClock_convert(&host->clock, &guest->handle, (uint64_t)asked);
-  CHECK(guest_ticks_at(host, guest, ticks_of(deadline)) >= asked);
-  CHECK(guest_ticks_at(host, guest, ticks_of(deadline) - 1) < asked);
+
+  // These take differences, since a deadline that has long passed is before time zero.
+  CHECK((__int128)(guest_ticks_at(host, guest, ticks_of(deadline)) - asked) >= 0);
+  CHECK((__int128)(guest_ticks_at(host, guest, ticks_of(deadline) - 1) - asked) < 0);
   return (deadlines_Timer){.is_armed = true, .deadline = deadline};
 }
 
@@ -178,6 +180,56 @@ static void test_wrapping_guests(uint64_t host_hz) {
   for (int i = 0; i < GUESTS; i++) CHECK(asked[i] >> 64 > first_asked[i] >> 64);
 }
 
+// Checks a guest's counter, a deadline that's `ahead` of it, and what the host is told to do.
+static void check_deadline(const Host *host, const Guest *guest, __int128 ahead) {
+  GuestTicks now = guest_ticks_at(host, guest, host->ticks);
+  CHECK(deadlines_HostClock_guest_counter(&host->clock, &guest->handle) == (uint64_t)now);
+
+  deadlines_Timer timer = arm(host, guest, now + ahead);
+  deadlines_Next next = next_timer(host, &timer, 1);
+  if (ahead <= 0) {
+    CHECK(next.kind == deadlines_Next_due && next.due == 0);
+  } else if (ticks_of(timer.deadline) - host->ticks < HALF_RANGE) {
+    CHECK(next.kind == deadlines_Next_pending && next.pending.counter == timer.deadline.counter);
+  } else {
+    CHECK(next.kind == deadlines_Next_distant && next.distant == 0);
+  }
+}
+
+// The proofs are about the source, so this tries the machine code's wide arithmetic at its limits.
+static void test_limits(void) {
+  const uint64_t frequencies[] = {1, 3, UINT64_C(1) << 32, HALF_RANGE - 2, HALF_RANGE - 1};
+  const __int128 half = HALF_RANGE, distances[] = {1 - half, -1, 0, 1, half - 1, half};
+  for (size_t i = 0; i < 5; i++) {
+    Host host = new_host(frequencies[i], 0);
+    for (int step = 0; step < 8; step++) {
+      for (size_t j = 0; j < 5; j++) {
+        Guest lowest = new_guest(0, frequencies[j]), highest = new_guest(UINT64_MAX, frequencies[j]);
+        for (size_t k = 0; k < 6; k++) {
+          check_deadline(&host, &lowest, distances[k]);
+          check_deadline(&host, &highest, distances[k]);
+        }
+      }
+      move_to(&host, host.ticks + half - 1);
+    }
+  }
+}
+
+// Gives a number from 1 to 2^63 - 1, with any count of bits.
+static uint64_t random_size(void) { return 1 + random_below((HALF_RANGE - 1) >> random_below(63)); }
+
+static void test_random_deadlines(void) {
+  for (int i = 0; i < 1000; i++) {
+    Host host = new_host(random_size(), random_below(UINT64_MAX));
+    for (int step = 0; step < 500; step++) {
+      move_to(&host, host.ticks + random_size());
+      Guest guest = new_guest(random_below(UINT64_MAX), random_size());
+      check_deadline(&host, &guest, random_size());
+      check_deadline(&host, &guest, -(__int128)random_size());
+    }
+  }
+}
+
 static void test_distant_deadline(void) {
   Host host = new_host(3 * GHZ, 1000);
   Guest guest = new_guest(0, 32768);
@@ -241,6 +293,8 @@ int main(void) {
   test_wrapping_guests(24000000);
   test_wrapping_guests(3 * GHZ);
   test_wrapping_guests(HALF_RANGE - 25);
+  test_limits();
+  test_random_deadlines();
   test_distant_deadline();
   test_zeroed_clock_and_guest();
   test_a_million_timers();
