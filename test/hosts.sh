@@ -30,7 +30,7 @@ if grep -Ev ' (memmove|memset|memcmp|_GLOBAL_OFFSET_TABLE_)$' dist/undefined.txt
   exit 1
 fi
 
-cc $flags hosts/c/tests.c dist/deadlines.o -o dist/tests
+cc $flags hosts/c/tests.c dist/deadlines.o -pthread -o dist/tests
 dist/tests
 
 cc $flags hosts/c/demo.c dist/deadlines.o -o dist/demo

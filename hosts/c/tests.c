@@ -1,4 +1,5 @@
 // Tests the library through its C interface.
+#include <pthread.h>
 #include <stdio.h>
 #include <stdlib.h>
 #include "deadlines.h"
@@ -285,6 +286,40 @@ static void test_a_million_timers(void) {
   CHECK(next.kind == deadlines_Next_pending && next.pending.index == EARLIEST);
 }
 
+// Several CPUs share one clock as README.md says: `update` runs alone, and the other calls overlap.
+enum { CPUS = 4, INTERRUPTS = 20000, TICKS_BETWEEN = 1001 };
+static Host shared_host;
+static pthread_rwlock_t clock_lock = PTHREAD_RWLOCK_INITIALIZER;
+
+static void *run_cpu(void *guest) {
+  for (int i = 0; i < INTERRUPTS; i++) {
+    pthread_rwlock_wrlock(&clock_lock);
+    move_to(&shared_host, shared_host.ticks + TICKS_BETWEEN);
+    pthread_rwlock_unlock(&clock_lock);
+
+    pthread_rwlock_rdlock(&clock_lock);
+    for (int ahead = -4; ahead <= 4; ahead++) check_deadline(&shared_host, guest, ahead);
+    pthread_rwlock_unlock(&clock_lock);
+  }
+  return NULL;
+}
+
+static void test_cpus_sharing_a_clock(void) {
+  const uint64_t total = CPUS * INTERRUPTS * TICKS_BETWEEN;
+  shared_host = new_host(3 * GHZ, 0 - total / 2);
+
+  Guest guests[CPUS];
+  pthread_t cpus[CPUS];
+  for (int i = 0; i < CPUS; i++) {
+    guests[i] = new_guest(random_below(UINT64_MAX), random_size());
+    CHECK(pthread_create(&cpus[i], NULL, run_cpu, &guests[i]) == 0);
+  }
+  for (int i = 0; i < CPUS; i++) CHECK(pthread_join(cpus[i], NULL) == 0);
+
+  deadlines_HostTime end = deadlines_HostClock_now(&shared_host.clock);
+  CHECK(end.wraps == 1 && end.counter == total / 2);
+}
+
 int main(void) {
   test_order_across_a_wrap();
   test_bad_frequencies();
@@ -298,5 +333,6 @@ int main(void) {
   test_distant_deadline();
   test_zeroed_clock_and_guest();
   test_a_million_timers();
+  test_cpus_sharing_a_clock();
   puts("The C tests passed.");
 }
