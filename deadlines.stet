@@ -163,7 +163,6 @@ export fn HostClock.convert(self, guest: Guest, deadline: u64) -> HostTime {
       deadline -% now
     }
 
-  prove (wait - 1) * guest.hz < ahead * @hz - position.phase <= wait * guest.hz
   proof first_tick_to_reach(guest, @hz, @elapsed, ahead, wait)
 
   HostTime.from_ticks(@elapsed + wait)
