@@ -3,6 +3,7 @@
 ## Open questions
 - **Which readings count as going backwards?** SPEC.md rejects one that "goes backwards by more than" half the counter's range. But in 64 bits, a drop of more than 2^63 gives the same reading as a step forward across the wrap, which has to be accepted, so nothing can tell them apart. We take the window to be the 2^63 values from the last reading on, and reject every reading outside it. So a step back of 1 to 2^63 ticks is rejected, and a larger drop is taken for a wrap. Should a small step back, such as skew between CPUs, be tolerated instead?
 - **Which frequencies are supported?** SPEC.md doesn't say. We take every whole number of hertz from 1 to 2^63 - 1.
+- **Must any two deadlines within half the range of each other keep their order?** SPEC.md says so, but each is converted by itself, and the line between future and past has to be somewhere. It's 2^63 ticks ahead of the guest's counter, so of two neighbors either side of that, the later counts as long overdue. We take the rule to be about deadlines within half the range of the counter too.
 - **What should a clock or a guest that's all zeros do?** SPEC.md doesn't say. We treat it as stopped (rule 7), so that `convert` and `guest_counter` can't fail. But then a host that forgets `Guest_new` only sees a timer that never fires. Should those two calls return a failure instead, which every caller would have to check?
 
 ## Rules that must always hold

@@ -24,10 +24,14 @@ Each name begins with `deadlines_`, and dist/c/deadlines.h has the details.
 | `HostClock_next_timer(&clock, timers)` | Finds the earliest armed timer, which is `due` now, `pending` at a counter value, or too `distant` for the real timer yet. With none armed it gives `idle`. |
 | `is_before(a, b)` | Orders two raw counter values across a wrap. |
 
+A `Timer` that's all zeros isn't armed, and a clock or a guest that's all zeros is stopped. With either of those, `guest_counter` stays at the guest's offset, and `convert` gives a time that's never due, whose `wraps` is `INT64_MAX` and whose `counter` is `UINT64_MAX`. On a zeroed clock, `update` fails with `zeroed_clock`.
+
 The host has to:
+- pass only clocks and guests that `new` made or that are all zeros, and no null pointer for one or for `read_counter`;
 - call `update` at the start of each interrupt or trap, and at least every 2^63 - 1 ticks (97 years at 3 GHz);
-- keep other CPUs and interrupts away from a clock while `update` runs;
+- keep other CPUs and interrupts away from a clock while `update` runs, and not use that clock from `read_counter`;
 - check with `is_before` that the counter hasn't just passed a `pending` value, if its real timer only fires on equality;
+- give `next_timer` only deadlines that the same clock converted;
 - convert a guest's deadline again after changing its offset or frequency.
 
 On one x86-64 machine, a conversion took 13 ns. `next_timer` looks at every timer, and took about 1.3 ns for each, up to a million.
@@ -35,13 +39,23 @@ On one x86-64 machine, a conversion took 13 ns. `next_timer` looks at every time
 ## What's proved
 For every counter value, offset and pair of supported frequencies:
 - A converted deadline is the first host tick at which the guest's counter has reached it. So it's never early, and is less than one host tick late. A deadline means the nearest time when the counter shows that value, as of the last reading.
+- `next_timer` never calls a timer due before its guest's counter has reached the deadline. Once it has, that timer or one that's no later is due.
 - A guest's counter is exactly the formula above.
-- Nothing overflows or panics.
 - `next_timer` picks the earliest armed timer, however far apart the deadlines are, and calls it due exactly when the last reading has reached it.
+- Of two deadlines that are less than half the range from their guest's counter, the later never converts to an earlier time.
 - `is_before` orders any two times that are less than half the counter's range apart.
-- A reading that's 1 to 2^63 ticks behind the last one is rejected, and changes nothing. Any other moves the clock on to it, for the first 2^62 wraps. A larger drop looks just like a wrap, and isn't detected (see [NOTES.md](NOTES.md)).
+- `update` never moves the clock back. It rejects a reading that's 1 to 2^63 ticks behind the last one, and then changes nothing. Any other moves the clock on to it, for the first 2^62 wraps. A larger drop looks just like a wrap, and isn't detected (see [NOTES.md](NOTES.md)).
+- Nothing overflows or panics, even with a zeroed clock or guest, and a timer that was set with one of those is never due.
 
-The compiler also checks that converting a deadline, reading a guest's counter, checking a reading and choosing a timer never allocate or free.
+The claims are on the functions that C calls, and those about several calls are in [src/promises.stet](src/promises.stet). The compiler also checks that converting a deadline, reading a guest's counter, checking a reading and choosing a timer never allocate or free.
+
+The proofs are about the Stet source, and assume that the host does its duties above. Those of `update` hold whatever number `read_counter` returns, but say nothing of what else that function does, or of whether it returns. That's why the header lists limits under them.
 
 ## What's only tested
-That `update` calls your function once and checks what it returns, the C interface, the demo, and that the library links without an allocator. Nothing checks the host's duties above, or that a clock or a guest that it passes was made by the library.
+- That `update` calls your function exactly once. The proof only shows one call of the helper that calls it.
+- The C interface and the machine code, against a model in C: at the limits of frequencies and distances, on random deadlines, with a million timers, and with four threads that share a clock.
+- That zeroed memory in C is the stopped clock or guest that the proofs are about.
+- The demo, and that the library links without an allocator.
+
+## What's checked at run time
+A null `read_counter` traps. Nothing checks the host's other duties, so a clock or a guest that holds stray bytes can still give wrong times or crash.
