@@ -20,7 +20,9 @@ awk -v RS= '/[(]deadlines_HostClock [*]self|, deadlines_HostClock [*]/ {
   exit 1
 }
 
-cc -O2 -ffreestanding -c dist/c/deadlines_rt.c -o dist/deadlines_rt.o
+# A hypervisor is compiled without the vector registers, since they still hold a guest's values.
+hypervisor_flags="-ffreestanding -mgeneral-regs-only"
+cc $flags $hypervisor_flags -c dist/c/deadlines_rt.c -o dist/deadlines_rt.o
 
 # The library must link without an allocator, or anything else from the C library but these.
 cc -r -nostdlib dist/deadlines_rt.o -Wl,--whole-archive dist/c/libdeadlines.a -o dist/deadlines.o
