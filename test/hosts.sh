@@ -32,7 +32,15 @@ if grep -Ev ' (memmove|memset|memcmp|_GLOBAL_OFFSET_TABLE_)$' dist/undefined.txt
   exit 1
 fi
 
-cc $flags hosts/c/tests.c dist/deadlines.o -pthread -o dist/tests
+# Nor may its own code, which those flags don't reach, use one of x86-64's vector or float registers.
+objdump -d dist/deadlines.o > dist/deadlines.s
+if grep -E '%([xyz]?mm[0-9]|st)' dist/deadlines.s; then
+  echo "Those instructions would overwrite a guest's registers."
+  exit 1
+fi
+
+# The tests call every export, so this covers the header's inline functions too.
+cc $flags $hypervisor_flags hosts/c/tests.c dist/deadlines.o -pthread -o dist/tests
 dist/tests
 
 cc $flags hosts/c/demo.c dist/deadlines.o -o dist/demo
