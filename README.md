@@ -10,6 +10,8 @@ A library for a hypervisor written in C. It converts each guest's timer deadline
 
 [The demo](hosts/c/demo.c) is a whole timer interrupt path on simulated hardware, with three guests whose counters wrap within seconds. Start from that. `test/hosts.sh` runs it and [the C tests](hosts/c/tests.c).
 
+A hypervisor is usually compiled with `-mgeneral-regs-only` or `-mno-sse`. Then add `-include hosts/c/no_sse.h` for deadlines_rt.c, and for each file that includes deadlines.h.
+
 ## The calls
 Each name begins with `deadlines_`, and dist/c/deadlines.h has the details.
 
@@ -55,7 +57,7 @@ The proofs are about the Stet source, and assume that the host does its duties a
 - That `update` calls your function exactly once. The proof only shows one call of the helper that calls it.
 - The C interface and the machine code, against a model in C: at the limits of frequencies and distances, on random deadlines, with a million timers, and with four threads that share a clock.
 - That zeroed memory in C is the stopped clock or guest that the proofs are about.
-- The demo, and that the library links without an allocator.
+- The demo, and that the library links without an allocator, and on x86-64 uses no vector or float register.
 
 ## What's checked at run time
 A null `read_counter` traps. Nothing checks the host's other duties, so a clock or a guest that holds stray bytes can still give wrong times or crash.

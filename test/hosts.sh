@@ -21,7 +21,7 @@ awk -v RS= '/[(]deadlines_HostClock [*]self|, deadlines_HostClock [*]/ {
 }
 
 # A hypervisor is compiled without the vector registers, since they still hold a guest's values.
-hypervisor_flags="-ffreestanding -mgeneral-regs-only"
+hypervisor_flags="-ffreestanding -mgeneral-regs-only -include hosts/c/no_sse.h"
 cc $flags $hypervisor_flags -c dist/c/deadlines_rt.c -o dist/deadlines_rt.o
 
 # The library must link without an allocator, or anything else from the C library but these.

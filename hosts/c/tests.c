@@ -335,4 +335,5 @@ int main(void) {
   test_a_million_timers();
   test_cpus_sharing_a_clock();
   puts("The C tests passed.");
+  return 0;
 }
