@@ -55,7 +55,7 @@ The proofs are about the Stet source, and assume that the host does its duties a
 
 ## What's only tested
 - That `update` calls your function exactly once. The proof only shows one call of the helper that calls it.
-- The C interface and the machine code, against a model in C: at the limits of frequencies and distances, on random deadlines, with a million timers, and with four threads that share a clock.
+- The C interface and the machine code, against a model in C: at the limits of frequencies and distances, on random deadlines, with a million timers, and with four threads that share a clock. Each test runs both with and without the library's constructor, which only chooses faster code for newer processors.
 - That zeroed memory in C is the stopped clock or guest that the proofs are about.
 - The demo, and that the library links without an allocator, and on x86-64 uses no vector or float register.
 

@@ -43,6 +43,12 @@ fi
 cc $flags $hypervisor_flags hosts/c/tests.c dist/deadlines.o -pthread -o dist/tests
 dist/tests
 
+# A constructor chooses the code for this processor. A hypervisor may not run constructors, and then
+# it gets the code for the oldest processors, so that's tested too.
+objcopy -R '.init_array*' dist/deadlines.o dist/deadlines_oldest.o
+cc $flags $hypervisor_flags hosts/c/tests.c dist/deadlines_oldest.o -pthread -o dist/tests_oldest
+dist/tests_oldest
+
 cc $flags hosts/c/demo.c dist/deadlines.o -o dist/demo
 dist/demo > dist/demo.txt
 diff hosts/c/demo.expected dist/demo.txt
