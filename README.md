@@ -46,7 +46,7 @@ For every counter value, offset and pair of supported frequencies:
 - `next_timer` picks the earliest armed timer, however far apart the deadlines are, and calls it due exactly when the last reading has reached it.
 - Of two deadlines that are less than half the range from their guest's counter, the later never converts to an earlier time.
 - `is_before` orders any two times that are less than half the counter's range apart.
-- `update` never moves the clock back. It rejects a reading that's 1 to 2^63 ticks behind the last one, and then changes nothing. Any other moves the clock on to it, for the first 2^62 wraps. A larger drop looks just like a wrap, and isn't detected (see [NOTES.md](NOTES.md)).
+- `update` calls your function exactly once, and never moves the clock back. It rejects a reading that's 1 to 2^63 ticks behind the last one, and then changes nothing. Any other moves the clock on to it, for the first 2^62 wraps. A larger drop looks just like a wrap, and isn't detected (see [NOTES.md](NOTES.md)).
 - Nothing overflows or panics, even with a zeroed clock or guest, and a timer that was set with one of those is never due.
 
 The claims are on the functions that C calls, and those about several calls are in [src/promises.stet](src/promises.stet). The compiler also checks that converting a deadline, reading a guest's counter, checking a reading and choosing a timer never allocate or free.
@@ -54,7 +54,6 @@ The claims are on the functions that C calls, and those about several calls are 
 The proofs are about the Stet source, and assume that the host does its duties above. Those of `update` hold whatever number `read_counter` returns, but say nothing of what else that function does, or of whether it returns. That's why the header lists limits under them.
 
 ## What's only tested
-- That `update` calls your function exactly once. The proof only shows one call of the helper that calls it.
 - The C interface and the machine code, against a model in C: at the limits of frequencies and distances, on random deadlines, with a million timers, and with four threads that share a clock. Each test runs both with and without the library's constructor, which only chooses faster code for newer processors.
 - That zeroed memory in C is the stopped clock or guest that the proofs are about.
 - The demo, and that the library links without an allocator, and on x86-64 uses no vector or float register.
