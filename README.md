@@ -44,7 +44,7 @@ For every counter value, offset and pair of supported frequencies:
 - `next_timer` never calls a timer due before its guest's counter has reached the deadline. Once it has, that timer or one that's no later is due.
 - A guest's counter is exactly the formula above.
 - `next_timer` picks the earliest armed timer, however far apart the deadlines are, and calls it due exactly when the last reading has reached it.
-- Of two deadlines that are less than half the range from their guest's counter, the later never converts to an earlier time.
+- Of two deadlines of one guest, the later never converts to an earlier time, even if they're set at different readings. Each has to be up to 2^63 ticks ahead of the guest's counter when it's set, or less than that behind.
 - `is_before` orders any two times that are less than half the counter's range apart.
 - `update` calls your function exactly once, and never moves the clock back. It rejects a reading that's 1 to 2^63 ticks behind the last one, and then changes nothing. Any other moves the clock on to it, for the first 2^62 wraps. A larger drop looks just like a wrap, and isn't detected (see [NOTES.md](NOTES.md)).
 - Nothing overflows or panics, even with a zeroed clock or guest, and a timer that was set with one of those is never due.

@@ -103,8 +103,8 @@ proof fn one_tick_is_under_half_the_range(guest: Guest, host_hz: Hertz, host_tic
   claim guest.ticks_at(host_ticks, host_hz) - guest.ticks_at(host_ticks - 1, host_hz) < 1 << 63
 }
 
-// A guest's deadlines keep their order on the host, even across a wrap of either counter. Here both
-// are less than half the range from the guest's counter, in either direction.
+// A guest's deadlines keep their order on the host, even across a wrap of either counter. Here each
+// is up to half the range ahead of the guest's counter, or less than that behind it.
 pub proof fn deadlines_keep_their_order(
   clock: HostClock,
   guest: Guest,
@@ -113,11 +113,27 @@ pub proof fn deadlines_keep_their_order(
   to_first: Int,
   to_second: Int,
 ) {
-  require clock.runs(guest), -(1 << 63) < to_first <= to_second < 1 << 63
+  require clock.runs(guest), -(1 << 63) < to_first <= to_second <= 1 << 63
   require first == shown(clock.guest_counter(guest) + to_first)
   require second == shown(clock.guest_counter(guest) + to_second)
 
   claim clock.convert(guest, first).ticks() <= clock.convert(guest, second).ticks()
 
   due_once_reached(clock, guest, first, clock.convert(guest, second).ticks())
+}
+
+// They also keep their order if they were set at different readings, whichever was set first.
+pub proof fn order_survives_other_readings(
+  clock: HostClock,
+  other: HostClock,
+  guest: Guest,
+  first: u64,
+  second: u64,
+) {
+  require clock.runs(guest), other.hz == clock.hz
+  require clock.asked_for(guest, first) <= other.asked_for(guest, second)
+
+  claim clock.convert(guest, first).ticks() <= other.convert(guest, second).ticks()
+
+  due_once_reached(clock, guest, first, other.convert(guest, second).ticks())
 }
