@@ -32,6 +32,7 @@ The host has to:
 - pass only clocks and guests that `new` made or that are all zeros, and no null pointer for one or for `read_counter`;
 - call `update` at the start of each interrupt or trap, and at least every 2^63 - 1 ticks (97 years at 3 GHz);
 - keep other CPUs and interrupts away from a clock while `update` runs, and not use that clock from `read_counter`;
+- not change a timer or a guest while a call is reading it, from another CPU or an interrupt. A `HostTime` is two words, and one that's half written can be due early;
 - check with `is_before` that the counter hasn't just passed a `pending` value, if its real timer only fires on equality;
 - give `next_timer` only deadlines that the same clock converted;
 - convert a guest's deadline again after changing its offset or frequency.
@@ -54,7 +55,7 @@ The claims are on the functions that C calls, and those about several calls are 
 The proofs are about the Stet source, and assume that the host does its duties above. Those of `update` hold whatever number `read_counter` returns, but say nothing of what else that function does, or of whether it returns. That's why the header lists limits under them.
 
 ## What's only tested
-- The C interface and the machine code, against a model in C: at the limits of frequencies and distances, on random deadlines, with a million timers, and with four threads that share a clock. Each test runs both with and without the library's constructor, which only chooses faster code for newer processors.
+- The C interface and the machine code, against a model in C: at the limits of frequencies and distances, on random deadlines, with a million timers, and with four threads that share a clock and timers. Each test runs both with and without the library's constructor, which only chooses faster code for newer processors.
 - That zeroed memory in C is the stopped clock or guest that the proofs are about.
 - The demo, and that the library links without an allocator, and on x86-64 uses no vector or float register.
 

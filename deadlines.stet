@@ -194,7 +194,8 @@ pub type Next =
   | distant(Size)
 
 // Finds the armed timer with the earliest deadline, or the first of several that tie, and compares
-// it with the last accepted reading.
+// it with the last accepted reading. Nothing may change a timer while this runs, since a deadline
+// that's half written can be due early.
 export fn HostClock.next_timer(self, timers: [Timer]) -> Next {
   claim never allocates
   claim never frees

@@ -286,20 +286,39 @@ static void test_a_million_timers(void) {
   CHECK(next.kind == deadlines_Next_pending && next.pending.index == EARLIEST);
 }
 
-// Several CPUs share one clock as README.md says: `update` runs alone, and the other calls overlap.
+// Several CPUs share one clock and one array of timers as README.md says: a change to either is made
+// alone, and the other calls overlap.
 enum { CPUS = 4, INTERRUPTS = 20000, TICKS_BETWEEN = 1001 };
 static Host shared_host;
-static pthread_rwlock_t clock_lock = PTHREAD_RWLOCK_INITIALIZER;
+static Guest cpu_guests[CPUS];
+static GuestTicks cpu_asked[CPUS];
+static deadlines_Timer cpu_timers[CPUS];
+static pthread_rwlock_t lock = PTHREAD_RWLOCK_INITIALIZER;
+
+static bool has_reached_deadline(int64_t cpu) {
+  return cpu_timers[cpu].is_armed && guest_ticks_at(&shared_host, &cpu_guests[cpu], shared_host.ticks) >= cpu_asked[cpu];
+}
 
 static void *run_cpu(void *guest) {
+  int64_t cpu = (Guest *)guest - cpu_guests;
   for (int i = 0; i < INTERRUPTS; i++) {
-    pthread_rwlock_wrlock(&clock_lock);
+    pthread_rwlock_wrlock(&lock);
     move_to(&shared_host, shared_host.ticks + TICKS_BETWEEN);
-    pthread_rwlock_unlock(&clock_lock);
+    cpu_asked[cpu] = guest_ticks_at(&shared_host, guest, shared_host.ticks + random_below(4 * CPUS * TICKS_BETWEEN));
+    cpu_timers[cpu] = arm(&shared_host, guest, cpu_asked[cpu]);
+    pthread_rwlock_unlock(&lock);
 
-    pthread_rwlock_rdlock(&clock_lock);
+    pthread_rwlock_rdlock(&lock);
     for (int ahead = -4; ahead <= 4; ahead++) check_deadline(&shared_host, guest, ahead);
-    pthread_rwlock_unlock(&clock_lock);
+
+    deadlines_Next next = next_timer(&shared_host, cpu_timers, CPUS);
+    if (next.kind == deadlines_Next_due) {
+      CHECK(has_reached_deadline(next.due));
+    } else {
+      CHECK(next.kind == deadlines_Next_pending);
+      for (int other = 0; other < CPUS; other++) CHECK(!has_reached_deadline(other));
+    }
+    pthread_rwlock_unlock(&lock);
   }
   return NULL;
 }
@@ -308,12 +327,9 @@ static void test_cpus_sharing_a_clock(void) {
   const uint64_t total = CPUS * INTERRUPTS * TICKS_BETWEEN;
   shared_host = new_host(3 * GHZ, 0 - total / 2);
 
-  Guest guests[CPUS];
   pthread_t cpus[CPUS];
-  for (int i = 0; i < CPUS; i++) {
-    guests[i] = new_guest(random_below(UINT64_MAX), random_size());
-    CHECK(pthread_create(&cpus[i], NULL, run_cpu, &guests[i]) == 0);
-  }
+  for (int i = 0; i < CPUS; i++) cpu_guests[i] = new_guest(random_below(UINT64_MAX), random_size());
+  for (int i = 0; i < CPUS; i++) CHECK(pthread_create(&cpus[i], NULL, run_cpu, &cpu_guests[i]) == 0);
   for (int i = 0; i < CPUS; i++) CHECK(pthread_join(cpus[i], NULL) == 0);
 
   deadlines_HostTime end = deadlines_HostClock_now(&shared_host.clock);
