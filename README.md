@@ -29,15 +29,16 @@ Each name begins with `deadlines_`, and dist/c/deadlines.h has the details.
 A `Timer` that's all zeros isn't armed, and a clock or a guest that's all zeros is stopped. With either of those, `guest_counter` stays at the guest's offset, and `convert` gives a time that's never due, whose `wraps` is `INT64_MAX` and whose `counter` is `UINT64_MAX`. On a zeroed clock, `update` fails with `zeroed_clock`.
 
 The host has to:
-- pass only clocks and guests that `new` made or that are all zeros, and no null pointer for one or for `read_counter`;
+- pass only clocks and guests that `new` made or that are all zeros, no null pointer for one or for `read_counter`, and the true size of its timers;
 - call `update` at the start of each interrupt or trap, and at least every 2^63 - 1 ticks (97 years at 3 GHz);
 - keep other CPUs and interrupts away from a clock while `update` runs, and not use that clock from `read_counter`;
 - not change a timer or a guest while a call is reading it, from another CPU or an interrupt. A `HostTime` is two words, and one that's half written can be due early;
 - check with `is_before` that the counter hasn't just passed a `pending` value, if its real timer only fires on equality;
+- expect early interrupts with nothing due, if its real timer compares without wrapping and a `pending` value is beyond the wrap;
 - give `next_timer` only deadlines that the same clock converted;
 - convert a guest's deadline again after changing its offset or frequency.
 
-On one x86-64 machine, a conversion took 13 ns. `next_timer` looks at every timer, and took about 1.3 ns for each, up to a million.
+On one x86-64 machine, a conversion took 13 ns. `next_timer` looks at every timer, and took about 1.3 ns for each, up to a million. The header asks for 72 KB of stack, but nearly all of that is margin. If an interrupt's stack is smaller, start from `deadlines_stet_own_stack`, which is 144 bytes on x86-64, and add what your `read_counter` and the header's inline functions take.
 
 ## What's proved
 For every counter value, offset and pair of supported frequencies:
@@ -60,4 +61,4 @@ The proofs are about the Stet source, and assume that the host does its duties a
 - The demo, and that the library links without an allocator, and on x86-64 uses no vector or float register.
 
 ## What's checked at run time
-A null `read_counter` traps. Nothing checks the host's other duties, so a clock or a guest that holds stray bytes can still give wrong times or crash.
+A null `read_counter` traps, and so does a count of timers of 2^48 or more. Nothing checks the host's other duties, so a clock or a guest that holds stray bytes can still give wrong times or crash.

@@ -31,8 +31,8 @@ pub proof fn order_survives_wrapping(first: Int, second: Int, a: u64, b: u64) {
 }
 
 // A time on the host: the value of its counter, and how often that has wrapped since the clock was
-// made. Times are in order by `wraps`, and then by `counter`. Only a deadline that has long passed
-// has negative `wraps`.
+// made. Times are in order by `wraps`, and then by `counter`. A deadline from before the host's
+// time zero has negative `wraps`, even if it has only just passed.
 pub data HostTime { wraps: Int, counter: u64 }
 
 // A time that no clock reaches.

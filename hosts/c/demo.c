@@ -61,6 +61,9 @@ static void on_timer_interrupt(void) {
   uint64_t next_reading = deadlines_HostClock_now(&host).counter + (UINT64_C(1) << 62);
   bool is_soon = next.kind == deadlines_Next_pending && deadlines_is_before(next.pending.counter, next_reading);
   cpu.compare = is_soon ? next.pending.counter : next_reading;
+
+  // This counter stands still during the handler, but a real one may have passed `compare` by now.
+  // A timer that only fires on equality would miss that, so its host has to check here.
 }
 
 static deadlines_Guest new_guest(uint64_t offset, uint64_t hz) {
