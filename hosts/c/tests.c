@@ -303,6 +303,9 @@ static void *run_cpu(void *guest) {
   int64_t cpu = (Guest *)guest - cpu_guests;
   for (int i = 0; i < INTERRUPTS; i++) {
     pthread_rwlock_wrlock(&lock);
+    for (int other = 0; other < CPUS; other++) {
+      if (has_reached_deadline(other)) cpu_timers[other].is_armed = false;
+    }
     move_to(&shared_host, shared_host.ticks + TICKS_BETWEEN);
     cpu_asked[cpu] = guest_ticks_at(&shared_host, guest, shared_host.ticks + random_below(4 * CPUS * TICKS_BETWEEN));
     cpu_timers[cpu] = arm(&shared_host, guest, cpu_asked[cpu]);
