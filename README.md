@@ -30,13 +30,15 @@ A `Timer` that's all zeros isn't armed, and a clock or a guest that's all zeros 
 
 The host has to:
 - pass only clocks and guests that `new` made or that are all zeros, no null pointer for one or for `read_counter`, and the true size of its timers;
+- make one clock, and share it between its CPUs. Two that were made either side of a wrap disagree about every guest's counter;
 - call `update` at the start of each interrupt or trap, and at least every 2^63 - 1 ticks (97 years at 3 GHz);
 - keep other CPUs and interrupts away from a clock while `update` runs, and not use that clock from `read_counter`;
 - not change a timer or a guest while a call is reading it, from another CPU or an interrupt. A `HostTime` is two words, and one that's half written can be due early;
 - check with `is_before` that the counter hasn't just passed a `pending` value, if its real timer only fires on equality;
 - expect early interrupts with nothing due, if its real timer compares without wrapping and a `pending` value is beyond the wrap;
 - give `next_timer` only deadlines that the same clock converted;
-- convert a guest's deadline again after changing its offset or frequency.
+- convert a guest's deadline again after changing its offset or frequency;
+- disarm the timer instead of converting a deadline of all ones, if its guests mean "never" by that. It's an ordinary deadline here, which has already passed while the guest's counter is low.
 
 On one x86-64 machine, a conversion took 13 ns. `next_timer` looks at every timer, and took about 1.3 ns for each, up to a million. The header asks for 72 KB of stack, but nearly all of that is margin. If an interrupt's stack is smaller, start from `deadlines_stet_own_stack`, which is 144 bytes on x86-64, and add what your `read_counter` and the header's inline functions take.
 
