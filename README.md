@@ -33,7 +33,7 @@ The host has to:
 - make one clock, and share it between its CPUs. Two that were made either side of a wrap disagree about every guest's counter;
 - call `update` at the start of each interrupt or trap, and at least every 2^63 - 1 ticks (97 years at 3 GHz);
 - keep other CPUs and interrupts away from a clock while `update` runs, and not use that clock from `read_counter`;
-- not change a timer or a guest while a call is reading it, from another CPU or an interrupt. A `HostTime` is two words, and one that's half written can be due early;
+- not change a timer or a guest while a call is reading it, from another CPU or an interrupt. A `HostTime` is three words, and one that's half written can be due early;
 - check with `is_before` that the counter hasn't just passed a `pending` value, if its real timer only fires on equality;
 - expect early interrupts with nothing due, if its real timer compares without wrapping and a `pending` value is beyond the wrap;
 - give `next_timer` only deadlines that the same clock converted;

@@ -150,9 +150,9 @@ export fn HostClock.convert(self, guest: Guest, deadline: u64) -> HostTime {
   position = scaling.position_after(@elapsed, @hz, guest.hz)
   now = guest.offset +% position.count
   wait = if deadline == now or counter.is_before(deadline, now) {
-    -scaling.host_ticks_since(now -% deadline, position.phase, @hz, guest.hz)
+    scaling.wait_since(now -% deadline, position.phase, @hz, guest.hz)
   } else {
-    scaling.host_ticks_until(deadline -% now, position.phase, @hz, guest.hz)
+    scaling.wait_until(deadline -% now, position.phase, @hz, guest.hz)
   }
 
   spec ahead = @asked_for(guest, deadline) - guest.ticks_at(@elapsed, @hz)
@@ -163,9 +163,9 @@ export fn HostClock.convert(self, guest: Guest, deadline: u64) -> HostTime {
       deadline -% now
     }
 
-  proof first_tick_to_reach(guest, @hz, @elapsed, ahead, wait)
+  proof first_tick_to_reach(guest, @hz, @elapsed, ahead, wait.ticks)
 
-  HostTime.from_ticks(@elapsed + wait)
+  HostTime.from_ticks(@elapsed + wait.ticks, wait.lead)
 }
 
 // If `wait` host ticks only just cover the distance to a guest time that's `ahead`, then the guest

@@ -87,6 +87,14 @@ test "a deadline between two host ticks is rounded up" {
   expect [u64(100), 101, 102, 103].map(at => clock.convert(guest, at).counter) == [0, 2, 3, 5]
 }
 
+test "deadlines that fall on the same host tick can still be told apart" {
+  clock = HostClock.new(1, each(u64(0), 1, 9))
+  guest = Guest.new(0, 4)
+  for deadline in u64(1)..=4 {
+    expect clock.convert(guest, deadline) == HostTime { wraps: 0, counter: 1, lead: 4 - deadline }
+  }
+}
+
 test "the part of a guest tick that has already gone by is counted" {
   clock = HostClock.new(gigahertz, 1999)
   expect clock.convert(Guest.new(0, 1_000_000), 2) == HostTime { wraps: 0, counter: 2000 }

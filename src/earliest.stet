@@ -10,7 +10,7 @@ pub spec fn is_earliest(timers: [Timer], index: Int) -> Bool {
   0 <= index < timers.size and timers[index].is_armed and every other, timer in timers {
     if timer.is_armed {
       timers[index].deadline.ticks() < timer.deadline.ticks()
-        or (timers[index].deadline == timer.deadline and index <= other)
+        or (timers[index].deadline.ticks() == timer.deadline.ticks() and index <= other)
     }
   }
 }

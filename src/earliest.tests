@@ -19,6 +19,11 @@ test "a tie goes to the lowest index" {
   expect find_earliest([armed(ticks), armed(ticks)]) == 0
 }
 
+test "deadlines on the same host tick tie, whichever its guest reaches first" {
+  sooner = Timer { is_armed: true, deadline: HostTime.from_ticks(7, lead: 3) }
+  expect find_earliest([armed(7), sooner]) == 0
+}
+
 test "the earliest timer is the first after a stable sort" (timers: List<Timer>) {
   var order = List<(Int, u64, Int)>()
   for index, timer in timers {

@@ -90,7 +90,7 @@ pub proof fn guest_sees_it_on_time(
   then: HostClock,
 ) {
   require clock.runs(guest), sooner.hz == clock.hz, then.hz == clock.hz
-  require then.now() == clock.convert(guest, deadline), sooner.elapsed == then.elapsed - 1
+  require then.elapsed == clock.convert(guest, deadline).ticks(), sooner.elapsed == then.elapsed - 1
 
   claim not counter.is_before(then.guest_counter(guest), deadline)
   claim counter.is_before(sooner.guest_counter(guest), deadline)

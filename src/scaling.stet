@@ -59,29 +59,42 @@ pub fn position_after(elapsed: Elapsed, host_hz: Hertz, guest_hz: Hertz) -> Posi
   Position { count, phase }
 }
 
-// Returns the fewest host ticks after which a guest's counter, now at `phase`, has gone up by
-// `guest_ticks`.
-pub fn host_ticks_until(guest_ticks: u64, phase: u64, host_hz: Hertz, guest_hz: Hertz) -> Elapsed {
+// How long it is until the first host tick at which a guest's counter has reached some value.
+pub data Wait {
+  // This is 0 or less if it already has.
+  ticks: i128,
+  // The counter gets there `lead / guest_hz` of a host tick before that.
+  lead: u64,
+}
+
+// Whether this is the wait for a guest's counter, now at `phase`, to go up by `ahead`.
+pub spec fn Wait.covers(self, ahead: Int, phase: Int, host_hz: Hertz, guest_hz: Hertz) -> Bool {
+  @ticks * guest_hz - @lead == ahead * host_hz - phase and @lead < guest_hz
+}
+
+// Returns the wait until a guest's counter, now at `phase`, has gone up by `guest_ticks`.
+pub fn wait_until(guest_ticks: u64, phase: u64, host_hz: Hertz, guest_hz: Hertz) -> Wait {
   require 0 < guest_ticks <= half_range, phase < host_hz
 
-  claim (result - 1) * guest_hz < guest_ticks * host_hz - phase <= result * guest_hz
+  claim result.covers(guest_ticks, phase, host_hz, guest_hz) and 0 < result.ticks < 1 << 126
 
   // Rounding up is what keeps a timer from firing early.
   distance = u128.mul_wide(guest_ticks, host_hz).wrapping_sub(U128 { low: phase })
   (quotient, remainder) = divide(distance, guest_hz)
-  quotient.wrap_to_i128() + if remainder > 0 { 1 } else { 0 }
+  if remainder == 0 { return Wait { ticks: quotient.wrap_to_i128(), lead: 0 } }
+  Wait { ticks: quotient.wrap_to_i128() + 1, lead: guest_hz - remainder }
 }
 
-// Returns how many host ticks ago a guest's counter, now at `phase`, first came within
+// Returns the wait, which is over, for when a guest's counter, now at `phase`, first came within
 // `guest_ticks` of its present value.
-pub fn host_ticks_since(guest_ticks: u64, phase: u64, host_hz: Hertz, guest_hz: Hertz) -> Elapsed {
+pub fn wait_since(guest_ticks: u64, phase: u64, host_hz: Hertz, guest_hz: Hertz) -> Wait {
   require guest_ticks < half_range, phase < host_hz
 
-  claim result * guest_hz <= guest_ticks * host_hz + phase < (result + 1) * guest_hz
+  claim result.covers(-guest_ticks, phase, host_hz, guest_hz) and -(1 << 126) < result.ticks <= 0
 
   distance = u128.mul_wide(guest_ticks, host_hz).wrapping_add(U128 { low: phase })
-  (quotient, _) = divide(distance, guest_hz)
-  quotient.wrap_to_i128()
+  (quotient, remainder) = divide(distance, guest_hz)
+  Wait { ticks: -quotient.wrap_to_i128(), lead: remainder }
 }
 
 // Returns the quotient and the remainder.
