@@ -3,9 +3,9 @@
 // A panic in an interrupt handler would take down the host and all of its guests.
 must not panic
 
-part src/promises
+part src/pausing, src/promises
 
-import ./src/counter { HostTime, end_of_time, half_range, range, shown }
+import ./src/counter { HostTime, end_of_time, half_range, paused_end_of_time, range, shown }
 import ./src/scaling { BadFrequency, Elapsed, Hertz, HertzOrZero }
 import ./src/earliest { Timer, find_earliest, is_earliest }
 
@@ -82,18 +82,33 @@ export fn HostClock.now(self) -> HostTime {
 
 // A guest's view of time. It owns no memory, so it can be stored anywhere. One that's all
 // zeros is stopped: its counter stays at 0, and none of its deadlines is ever due.
-pub type Guest { offset: u64, hz: HertzOrZero }
+pub type Guest {
+  // What its counter showed at the host's time zero, or shows now if it's paused.
+  offset: u64,
+  hz: HertzOrZero,
+  // How far it was into its next tick then, which is `phase / host hz` of the way.
+  phase: u64 = 0,
+  // The frequency of the host that paused it, or 0 if it isn't paused.
+  paused_on_hz: HertzOrZero = 0,
+} where paused_on_hz == 0 or phase < paused_on_hz
+
+fn Guest.is_paused(self) -> Bool { @paused_on_hz > 0 }
 
 // Makes a guest whose counter runs at `hz`, and showed `offset` at the host's time zero.
 export fn Guest.new(offset: u64, hz: u64) -> Guest fails BadFrequency {
   claim succeeds == (1 <= hz < 1 << 63)
-  claim if succeeds { result.offset == offset and result.hz == hz }
+  claim if succeeds { result == Guest { offset, hz, phase: 0, paused_on_hz: 0 } }
 
   Guest { offset, hz: scaling.check_frequency(hz) }
 }
 
-// Whether the guest's counter runs, as it does if both were made by `new` and not just zeroed.
-spec fn HostClock.runs(self, guest: Guest) -> Bool { @hz > 0 and guest.hz > 0 }
+// Whether the clock or the guest was just zeroed, and not made by `new`.
+spec fn HostClock.is_zeroed(self, guest: Guest) -> Bool { @hz == 0 or guest.hz == 0 }
+
+// Whether the guest's counter runs.
+spec fn HostClock.runs(self, guest: Guest) -> Bool {
+  not @is_zeroed(guest) and not guest.is_paused()
+}
 
 // The guest's time at a given time on the host. Both are in ticks, and neither wraps.
 spec fn Guest.ticks_at(self, host_ticks: Int, host_hz: Hertz) -> Int {
@@ -102,14 +117,14 @@ spec fn Guest.ticks_at(self, host_ticks: Int, host_hz: Hertz) -> Int {
 
 // Returns what the guest's counter showed at the last accepted reading. That's its offset plus
 // `host ticks * guest hz / host hz`, rounded down and wrapped to 64 bits. If the clock or the guest
-// is all zeros, it's just the offset.
+// is all zeros, it's just the offset. A paused guest's counter stands still, whatever the clock.
 export fn HostClock.guest_counter(self, guest: Guest) -> u64 {
   claim never allocates
   claim never frees
   claim if @runs(guest) { result == shown(guest.ticks_at(@elapsed, @hz)) }
   claim if not @runs(guest) { result == guest.offset }
 
-  if @hz == 0 or guest.hz == 0 { return guest.offset }
+  if @hz == 0 or guest.hz == 0 or guest.is_paused() { return guest.offset }
   guest.offset +% scaling.position_after(@elapsed, @hz, guest.hz).count
 }
 
@@ -130,6 +145,9 @@ spec fn HostClock.asked_for(self, guest: Guest, deadline: u64) -> Int {
 // to 2^63 ticks ahead of `guest_counter` is in the future. Any other has passed, and gives the time
 // when it did. If the clock or the guest is all zeros, this gives the latest time that there is,
 // which is never due. No other deadline has that value.
+//
+// If the guest is paused, the deadline is judged against its standing counter, and the result is
+// only for storing in one of its timers.
 export fn HostClock.convert(self, guest: Guest, deadline: u64) -> HostTime {
   claim never allocates
   claim never frees
@@ -144,7 +162,15 @@ export fn HostClock.convert(self, guest: Guest, deadline: u64) -> HostTime {
     guest.ticks_at(result.ticks() - 1, @hz) < @asked_for(guest, deadline)
   }
 
-  claim (result == end_of_time) == not @runs(guest)
+  claim (result.ticks() == end_of_time.ticks()) == @is_zeroed(guest)
+  claim if @is_zeroed(guest) and not guest.is_paused() { result == end_of_time }
+  claim result.is_paused() == guest.is_paused()
+
+  if guest.is_paused() {
+    if @hz == 0 or guest.hz == 0 { return paused_end_of_time }
+    distance = deadline -% guest.offset
+    return HostTime.paused(if distance <= half_range { distance } else { distance - range })
+  }
 
   if @hz == 0 or guest.hz == 0 { return end_of_time }
   position = scaling.position_after(@elapsed, @hz, guest.hz)
@@ -182,7 +208,7 @@ pub data Alarm { index: Size, counter: u64 }
 
 // The earliest armed timer, and what the host should do about it.
 pub type Next =
-  // No timer is armed.
+  // No timer is armed, apart from those of paused guests.
   | idle
   // Fire the timer at this index, disarm it, and ask again.
   | due(Size)
@@ -194,15 +220,15 @@ pub type Next =
   | distant(Size)
 
 // Finds the armed timer with the earliest deadline, or the first of several that tie, and compares
-// it with the last accepted reading. Nothing may change a timer while this runs, since a deadline
-// that's half written can be due early.
+// it with the last accepted reading. It leaves out the timers of paused guests. Nothing may change
+// a timer while this runs, since a deadline that's half written can be due early.
 export fn HostClock.next_timer(self, timers: [Timer]) -> Next {
   claim never allocates
   claim never frees
   claim terminates
 
   claim match result {
-    :idle => every timer in timers { not timer.is_armed }
+    :idle => every timer in timers { not timer.is_live() }
     :due(index) => is_earliest(timers, index) and timers[index].deadline.ticks() <= @elapsed
     :pending(alarm) => is_earliest(timers, alarm.index)
       and 0 < timers[alarm.index].deadline.ticks() - @elapsed < half_range
@@ -213,7 +239,7 @@ export fn HostClock.next_timer(self, timers: [Timer]) -> Next {
 
   // No other timer, whatever its deadline, can keep the host from seeing that one is due.
   claim every timer in timers {
-    if timer.is_armed and timer.deadline.ticks() <= @elapsed { result is :due(_) }
+    if timer.is_live() and timer.deadline.ticks() <= @elapsed { result is :due(_) }
   }
 
   index = find_earliest(timers) else return :idle

@@ -75,7 +75,7 @@ fn model_counter(ticks: Integer) -> u64 {
 
 // The model is of those that `new` makes. Zeroed ones have their own tests.
 type MadeClock = HostClock where it.hz > 0
-type MadeGuest = Guest where it.hz > 0
+type MadeGuest = Guest where it.hz > 0 and not it.is_paused()
 
 test "a guest's counter agrees with the model" (clock: MadeClock, guest: MadeGuest) {
   expect clock.guest_counter(guest) == model_counter(model_ticks(clock, guest, clock.elapsed))
@@ -214,5 +214,37 @@ test "a zeroed clock rejects every reading, and its guests stand still" (guest: 
   expect clock.update(() => at) fails :zeroed_clock
   expect clock.now().ticks() == 0
   expect clock.guest_counter(guest) == guest.offset
-  expect clock.convert(guest, at) == end_of_time
+  expect clock.convert(guest, at)
+    == if guest.is_paused() { paused_end_of_time } else { end_of_time }
+}
+
+test "a paused guest's counter stands still, and none of its timers is next" {
+  var clock = HostClock.new(1000, 0), guest = Guest.new(0, 300)
+  var timers = [clock.timer(guest, 3), clock.timer(guest, 10)]
+  clock.update(() => 15)
+  expect clock.next_timer(timers) == :due(0)
+
+  clock.pause(edit guest, edit timers)
+  clock.update(() => each(u64(15), 500, half_range))
+  expect clock.guest_counter(guest) == 4
+  expect clock.next_timer(timers) == :idle
+
+  timers[0] = clock.timer(guest, each(u64(0), 4, 7, top))
+  expect clock.next_timer(timers) == :idle
+}
+
+test "a pause is refused for a zeroed clock or guest, or a paused guest, and changes nothing" {
+  clock = HostClock.new(1000, 15)
+  var guest = Guest.new(0, 300), zeroed = zeroed_guest
+  var timers = [clock.timer(guest, 10)]
+  running = (guest, timers)
+  expect zeroed_clock.pause(edit guest, edit timers) fails :zeroed_clock
+  expect zeroed_clock.pause(edit zeroed, edit timers) fails :zeroed_clock
+  expect clock.pause(edit zeroed, edit timers) fails :zeroed_guest
+  expect (guest, timers) == running and zeroed == zeroed_guest
+
+  clock.pause(edit guest, edit timers)
+  paused = (guest, timers)
+  expect clock.pause(edit guest, edit timers) fails :already_paused
+  expect (guest, timers) == paused
 }

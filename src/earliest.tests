@@ -9,6 +9,12 @@ test "timers that aren't armed are left out" {
   expect find_earliest([disarmed, armed(9), armed(5), disarmed]) == 2
 }
 
+test "a paused guest's timers are left out" {
+  paused = Timer { is_armed: true, deadline: HostTime.paused(each(i128(-5), 0, 5)) }
+  expect find_earliest([paused]) is none
+  expect find_earliest([paused, armed(i128.max_value()), paused]) == 1
+}
+
 test "a deadline before a wrap is earlier than one after it" {
   expect find_earliest([armed((1 << 64) + 1), armed((1 << 64) - 1)]) == 1
   expect find_earliest([armed(0), armed(-1)]) == 1
@@ -27,7 +33,7 @@ test "deadlines on the same host tick tie, whichever its guest reaches first" {
 test "the earliest timer is the first after a stable sort" (timers: List<Timer>) {
   var order = List<(Int, u64, Int)>()
   for index, timer in timers {
-    if timer.is_armed {
+    if timer.is_armed and timer.deadline.lead != u64.max_value() {
       order.push((timer.deadline.wraps, timer.deadline.counter, index))
     }
   }
