@@ -83,7 +83,8 @@ export fn HostClock.now(self) -> HostTime {
 // A guest's view of time. It owns no memory, so it can be stored anywhere. One that's all
 // zeros is stopped: its counter stays at 0, and none of its deadlines is ever due.
 pub type Guest {
-  // What its counter showed at the host's time zero, or shows now if it's paused.
+  // What its counter would have shown at the host's time zero, if it had been running all along.
+  // While it's paused, this is what its counter shows.
   offset: u64,
   hz: HertzOrZero,
   // How far it was into its next tick then, which is `phase / host hz` of the way.
@@ -112,12 +113,13 @@ spec fn HostClock.runs(self, guest: Guest) -> Bool {
 
 // The guest's time at a given time on the host. Both are in ticks, and neither wraps.
 spec fn Guest.ticks_at(self, host_ticks: Int, host_hz: Hertz) -> Int {
-  @offset + (host_ticks * @hz).floor_div(host_hz)
+  @offset + (host_ticks * @hz + @phase).floor_div(host_hz)
 }
 
 // Returns what the guest's counter showed at the last accepted reading. That's its offset plus
-// `host ticks * guest hz / host hz`, rounded down and wrapped to 64 bits. If the clock or the guest
-// is all zeros, it's just the offset. A paused guest's counter stands still, whatever the clock.
+// `host ticks * guest hz / host hz`, rounded down and wrapped to 64 bits, until it's first paused.
+// If the clock or the guest is all zeros, it's just the offset. A paused guest's counter stands
+// still, whatever the clock.
 export fn HostClock.guest_counter(self, guest: Guest) -> u64 {
   claim never allocates
   claim never frees
@@ -125,7 +127,7 @@ export fn HostClock.guest_counter(self, guest: Guest) -> u64 {
   claim if not @runs(guest) { result == guest.offset }
 
   if @hz == 0 or guest.hz == 0 or guest.is_paused() { return guest.offset }
-  guest.offset +% scaling.position_after(@elapsed, @hz, guest.hz).count
+  guest.offset +% scaling.position_after(@elapsed, guest.phase, @hz, guest.hz).count
 }
 
 // The guest's time that a deadline stands for. Its counter shows that value once in each wrap, and
@@ -173,7 +175,7 @@ export fn HostClock.convert(self, guest: Guest, deadline: u64) -> HostTime {
   }
 
   if @hz == 0 or guest.hz == 0 { return end_of_time }
-  position = scaling.position_after(@elapsed, @hz, guest.hz)
+  position = scaling.position_after(@elapsed, guest.phase, @hz, guest.hz)
   now = guest.offset +% position.count
   wait = if deadline == now or counter.is_before(deadline, now) {
     scaling.wait_since(now -% deadline, position.phase, @hz, guest.hz)
@@ -197,7 +199,9 @@ export fn HostClock.convert(self, guest: Guest, deadline: u64) -> HostTime {
 // If `wait` host ticks only just cover the distance to a guest time that's `ahead`, then the guest
 // reaches that time on the last of them.
 proof fn first_tick_to_reach(guest: Guest, host_hz: Hertz, now: Elapsed, ahead: Int, wait: Int) {
-  require (wait - 1) * guest.hz < ahead * host_hz - now * guest.hz % host_hz <= wait * guest.hz
+  require (wait - 1) * guest.hz
+    < ahead * host_hz - (now * guest.hz + guest.phase) % host_hz
+    <= wait * guest.hz
 
   claim guest.ticks_at(now + wait, host_hz) >= guest.ticks_at(now, host_hz) + ahead
   claim guest.ticks_at(now + wait - 1, host_hz) < guest.ticks_at(now, host_hz) + ahead

@@ -65,7 +65,8 @@ test "a guest's counter doesn't jump when the host's wraps" {
 // A plain model of the guest's time, in integers of any size.
 fn model_ticks(clock: HostClock, guest: Guest, host_ticks: i128) -> Integer {
   product = Integer.from_i128(host_ticks).mul(Integer.from_i128(guest.hz))
-  scaled = product.div_rounded(Integer.from_i128(clock.hz), :floor) else panic("hz isn't zero")
+  exact = product.add(Integer.from_i128(guest.phase))
+  scaled = exact.div_rounded(Integer.from_i128(clock.hz), :floor) else panic("hz isn't zero")
   scaled.add(Integer.from_i128(guest.offset))
 }
 
@@ -247,4 +248,139 @@ test "a pause is refused for a zeroed clock or guest, or a paused guest, and cha
   paused = (guest, timers)
   expect clock.pause(edit guest, edit timers) fails :already_paused
   expect (guest, timers) == paused
+}
+
+fn pending(index: Size, counter: u64) -> Next { :pending(Alarm { index, counter }) }
+
+fn HostClock.counter_at(edit self, reading: u64, guest: Guest) -> u64 {
+  @update(() => reading)
+  @guest_counter(guest)
+}
+
+test "a guest goes on from where it stood, with the part of a tick that had passed" {
+  var clock = HostClock.new(1000, 0), guest = Guest.new(0, 300)
+  var timers = [clock.timer(guest, 10)]
+  expect clock.next_timer(timers) == pending(0, 34)
+  clock.update(() => 15)
+  clock.pause(edit guest, edit timers)
+  expect clock.counter_at(500, guest) == 4
+  expect clock.next_timer(timers) == :idle
+
+  // Refusals make no difference.
+  is_refused = each(false, true)
+  if is_refused {
+    expect clock.pause(edit guest, edit timers) fails :already_paused
+    expect zeroed_clock.resume(edit guest, edit timers, 0) fails :zeroed_clock
+  }
+
+  clock.resume(edit guest, edit timers, 0)
+  if is_refused {
+    expect clock.resume(edit guest, edit timers, 100) fails :not_paused
+  }
+
+  expect clock.next_timer(timers) == pending(0, 519)
+  expect clock.counter_at(501, guest) == 4
+  expect clock.counter_at(502, guest) == 5
+}
+
+test "a zeroed guest can't be resumed" {
+  var guest = zeroed_guest, timers = List<Timer>()
+  expect HostClock.new(1000, 0).resume(edit guest, edit timers, 0) fails :zeroed_guest
+  expect zeroed_clock.resume(edit guest, edit timers, 0) fails :zeroed_clock
+  expect guest == zeroed_guest
+}
+
+test "a thousand pauses gain and lose nothing" {
+  var clock = HostClock.new(3 * gigahertz, 0), guest = Guest.new(0, 32_768), timers = List<Timer>()
+  for _ in 0..1000 {
+    paused_at = clock.now().counter + 60_000
+    clock.update(() => paused_at)
+    clock.pause(edit guest, edit timers)
+    clock.update(() => paused_at + 1_000_003)
+    clock.resume(edit guest, edit timers, 0)
+  }
+
+  expect clock.guest_counter(guest) == 655
+}
+
+test "a move rounds the part of a tick down" {
+  var guest = Guest.new(0, 3), timers = List<Timer>()
+  HostClock.new(10, 3).pause(edit guest, edit timers)
+  HostClock.new(4, 0).resume(edit guest, edit timers, 0)
+  HostClock.new(4, 0).pause(edit guest, edit timers)
+  var clock = HostClock.new(10, 0)
+  clock.resume(edit guest, edit timers, 0)
+  for (reading, shows) in [(u64(0), u64(0)), (1, 1), (4, 1), (5, 2)] {
+    expect clock.counter_at(reading, guest) == shows
+  }
+}
+
+test "the timers that a catch-up passes are due in order" {
+  var clock = HostClock.new(1000, 0), guest = Guest.new(0, 300)
+  var timers = [clock.timer(guest, 10), clock.timer(guest, 6), clock.timer(guest, 200)]
+  clock.update(() => 15)
+  clock.pause(edit guest, edit timers)
+  clock.update(() => 500)
+  clock.resume(edit guest, edit timers, 485)
+  expect clock.guest_counter(guest) == 150
+  for index in [1, 0] {
+    expect clock.next_timer(timers) == :due(index)
+    timers[index].is_armed = false
+  }
+
+  expect clock.next_timer(timers) == pending(2, 667)
+}
+
+test "a paused guest's timers can be set and disarmed, and another guest's are untouched" {
+  var clock = HostClock.new(1000, 0), guest = Guest.new(0, 300)
+  unused = Timer { is_armed: false, deadline: HostTime.from_ticks(0) }
+  other = clock.timer(Guest.new(0, 1000), 600)
+  var timers = [clock.timer(guest, 3), clock.timer(guest, 10), unused, other]
+  clock.update(() => 15)
+  expect clock.next_timer(timers) == :due(0)
+
+  clock.pause(edit guest, edit timers[..3])
+  timers[1].is_armed = false
+  timers[2] = clock.timer(guest, 7)
+  expect clock.next_timer(timers) == pending(3, 600)
+
+  clock.update(() => 500)
+  clock.resume(edit guest, edit timers[..3], 0)
+  expect clock.next_timer(timers) == :due(0)
+  timers[0].is_armed = false
+  expect clock.next_timer(timers) == pending(2, 509)
+  timers[2].is_armed = false
+  expect clock.next_timer(timers) == pending(3, 600)
+}
+
+test "a fast guest's timer keeps its order with another's, though its counter has wrapped since" {
+  var clock = HostClock.new(1, 0), guest = Guest.new(0, 1 << 62)
+  var timers = [clock.timer(Guest.new(0, 1), 2), clock.timer(guest, 5)]
+  clock.update(() => 100)
+  clock.pause(edit guest, edit timers[1..])
+  clock.resume(edit guest, edit timers[1..], 0)
+  expect clock.next_timer(timers) == :due(1)
+}
+
+test "only timers that are more than 2^63 guest ticks overdue tie" {
+  var clock = HostClock.new(1, 0), guest = Guest.new(0, 1)
+  var timers = [u64(3), 2, 1].map(deadline => clock.timer(guest, deadline))
+  clock.update(() => 4)
+  clock.update(() => half_range + 3)
+  clock.pause(edit guest, edit timers)
+  HostClock.new(half_range - 1, 0).resume(edit guest, edit timers, top)
+  expect timers[0].deadline.ticks() == -i128(half_range) * (half_range - 1) - top
+  expect timers[1].deadline.ticks() == timers[0].deadline.ticks() - (half_range - 1)
+  expect timers[2] == timers[1]
+}
+
+test "a timer that was set with a zeroed clock still never fires after a move" {
+  var guest = Guest.new(0, each(u64(1), half_range - 1))
+  var timers = [zeroed_clock.timer(guest, 0), zeroed_clock.timer(guest, 0)]
+  clock = HostClock { hz: each(u64(1), half_range - 1), elapsed: each(i128(0), (1 << 126) - 1) }
+  clock.pause(edit guest, edit timers)
+  timers[1] = zeroed_clock.timer(guest, 0)
+  expect clock.next_timer(timers) == :idle
+  HostClock.new(1, 0).resume(edit guest, edit timers, top)
+  expect timers.all(timer => timer.deadline == end_of_time)
 }

@@ -36,16 +36,24 @@ pub data Position {
   phase: u64,
 }
 
-// Returns where a guest's counter stands after `elapsed` host ticks. This scales all of the host's
-// ticks, and not just its counter, or the guest's counter would jump whenever the host's wrapped.
-pub fn position_after(elapsed: Elapsed, host_hz: Hertz, guest_hz: Hertz) -> Position {
-  claim result.count == shown(elapsed * guest_hz / host_hz)
-  claim result.phase == elapsed * guest_hz % host_hz
+// Returns where a guest's counter stands after `elapsed` host ticks, if it began at `start_phase`.
+// This scales all of the host's ticks, and not just its counter, or the guest's counter would jump
+// whenever the host's wrapped.
+pub fn position_after(
+  elapsed: Elapsed,
+  start_phase: u64,
+  host_hz: Hertz,
+  guest_hz: Hertz,
+) -> Position {
+  spec total = elapsed * guest_hz + start_phase
+
+  claim result.count == shown(total / host_hz)
+  claim result.phase == total % host_hz
 
   // The product has up to 189 bits, so it's divided by long division. Its upper part only adds
   // whole wraps to the count, and so only that part's remainder is needed.
   ticks = u128.wrap(elapsed)
-  lower = u128.mul_wide(ticks.low, guest_hz)
+  lower = u128.mul_wide(ticks.low, guest_hz).wrapping_add(U128 { low: start_phase })
   upper = u128.mul_wide(ticks.high, guest_hz).wrapping_add(U128 { low: lower.high })
   (_wraps, carry) = divide(upper, host_hz)
   (count, phase) = carry.div_wide(lower.low, host_hz)
@@ -53,8 +61,8 @@ pub fn position_after(elapsed: Elapsed, host_hz: Hertz, guest_hz: Hertz) -> Posi
   spec quotient = _wraps.value() * range + count
 
   // The two steps of the long division together divide the whole product.
-  prove elapsed * guest_hz == quotient * host_hz + phase
-  prove elapsed * guest_hz / host_hz == quotient
+  prove total == quotient * host_hz + phase
+  prove total / host_hz == quotient
 
   Position { count, phase }
 }
