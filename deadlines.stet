@@ -3,7 +3,7 @@
 // A panic in an interrupt handler would take down the host and all of its guests.
 must not panic
 
-part src/pausing, src/promises
+part src/pausing, src/saving, src/promises
 
 import ./src/counter { HostTime, end_of_time, half_range, paused_end_of_time, range, shown }
 import ./src/scaling { BadFrequency, Elapsed, Hertz, HertzOrZero }
