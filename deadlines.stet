@@ -116,6 +116,11 @@ spec fn Guest.ticks_at(self, host_ticks: Int, host_hz: Hertz) -> Int {
   @offset + (host_ticks * @hz + @phase).floor_div(host_hz)
 }
 
+// How far the guest is into its next tick at that time, in units of 1/`host_hz` of a tick.
+spec fn Guest.phase_at(self, host_ticks: Int, host_hz: Hertz) -> Int {
+  (host_ticks * @hz + @phase).floor_mod(host_hz)
+}
+
 // Returns what the guest's counter showed at the last accepted reading. That's its offset plus
 // `host ticks * guest hz / host hz`, rounded down and wrapped to 64 bits, until it's first paused.
 // If the clock or the guest is all zeros, it's just the offset. A paused guest's counter stands

@@ -137,3 +137,46 @@ pub proof fn order_survives_other_readings(
 
   due_once_reached(clock, guest, first, other.convert(guest, second).ticks())
 }
+
+// Pauses a guest that has no timers, and resumes it on another clock, or on the same one later.
+fn moved(take guest: Guest, from: HostClock, to: HostClock, catch_up: u64) -> Guest fails Refusal {
+  var timers: [Timer; 0] = []
+  from.pause(edit guest, edit timers)
+  to.resume(edit guest, edit timers, catch_up)
+  guest
+}
+
+// At one host frequency, a guest that was paused is exactly where it would be if it had only run on
+// for the catch-up and the time since it resumed. So that can be done any number of times.
+pub proof fn pausing_gains_and_loses_nothing(
+  guest: Guest,
+  from: HostClock,
+  to: HostClock,
+  catch_up: u64,
+  later: HostClock,
+) {
+  require from.runs(guest), to.hz == from.hz, later.hz == from.hz
+
+  spec time_run = from.elapsed + catch_up + later.elapsed - to.elapsed
+
+  claim later.guest_counter(moved(guest, from, to, catch_up))
+    == shown(guest.ticks_at(time_run, from.hz))
+  claim moved(guest, from, to, catch_up).phase_at(later.elapsed, from.hz)
+    == guest.phase_at(time_run, from.hz)
+
+  resumed = moved(guest, from, to, catch_up)
+  prove resumed.phase_at(to.elapsed - catch_up, to.hz) == guest.phase_at(from.elapsed, from.hz)
+  runs_on(guest, from.hz, from.elapsed, time_run)
+  runs_on(resumed, to.hz, to.elapsed - catch_up, later.elapsed)
+}
+
+// A move never gains time, and loses less than 1/(new host frequency) of a guest tick, so the
+// counter itself doesn't change.
+pub proof fn a_move_only_rounds_down(guest: Guest, from: HostClock, to: HostClock) {
+  require from.runs(guest), to.hz > 0
+
+  spec phase = moved(guest, from, to, 0).phase_at(to.elapsed, to.hz)
+
+  claim to.guest_counter(moved(guest, from, to, 0)) == from.guest_counter(guest)
+  claim phase * from.hz <= guest.phase_at(from.elapsed, from.hz) * to.hz < (phase + 1) * from.hz
+}
