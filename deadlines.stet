@@ -6,7 +6,9 @@ must not panic
 part src/pausing, src/saving, src/promises
 
 import ./src/counter { HostTime, end_of_time, half_range, paused_end_of_time, range, shown }
-import ./src/scaling { BadFrequency, Elapsed, Hertz, HertzOrZero }
+import ./src/scaling {
+  BadFrequency, Elapsed, Hertz, HertzOrZero, divides_as, left_over, whole_ticks,
+}
 import ./src/earliest { Timer, find_earliest, is_earliest }
 
 // Why a reading of the host's counter was rejected.
@@ -148,6 +150,32 @@ spec fn HostClock.asked_for(self, guest: Guest, deadline: u64) -> Int {
   if ahead <= half_range { now + ahead } else { now + ahead - range }
 }
 
+// A running guest's time when a converted deadline's lead begins, in units of 1/(host hz) of a
+// tick, and before its offset is added.
+spec fn Guest.scaled_time_of(self, deadline: HostTime) -> Int {
+  deadline.ticks() * @hz - deadline.lead + @phase
+}
+
+// How many more ticks the guest has to count to reach the time that a timer's deadline stands for.
+spec fn HostClock.ticks_left(self, guest: Guest, deadline: HostTime) -> Int {
+  require not @is_zeroed(guest)
+
+  if guest.is_paused() { return deadline.ticks() }
+  guest.offset + guest.scaled_time_of(deadline).floor_div(@hz) - guest.ticks_at(@elapsed, @hz)
+}
+
+// Whether a timer's deadline stands for an exact time of this guest's, and is paused if the guest
+// is. `convert` and `restore_timer` give such a deadline, and every other call keeps it so.
+spec fn HostClock.is_set(self, guest: Guest, deadline: HostTime) -> Bool {
+  not @is_zeroed(guest)
+    and @ticks_left(guest, deadline) <= half_range
+    and if guest.is_paused() {
+      deadline.is_paused()
+    } else {
+      deadline.lead < guest.hz and guest.scaled_time_of(deadline).floor_mod(@hz) == 0
+    }
+}
+
 // Returns the first host time at which the guest's counter reaches `deadline`. A deadline that's up
 // to 2^63 ticks ahead of `guest_counter` is in the future. Any other has passed, and gives the time
 // when it did. If the clock or the guest is all zeros, this gives the latest time that there is,
@@ -167,6 +195,13 @@ export fn HostClock.convert(self, guest: Guest, deadline: u64) -> HostTime {
   // It's less than one host tick late, since a tick sooner would have been early.
   claim if @runs(guest) {
     guest.ticks_at(result.ticks() - 1, @hz) < @asked_for(guest, deadline)
+  }
+
+  // It stands for the nearest time when the counter shows `deadline`, even if the guest is paused.
+  claim if not @is_zeroed(guest) {
+    @is_set(guest, result)
+      and @ticks_left(guest, result) > -half_range
+      and shown(@guest_counter(guest) + @ticks_left(guest, result)) == deadline
   }
 
   claim (result.ticks() == end_of_time.ticks()) == @is_zeroed(guest)
@@ -198,7 +233,22 @@ export fn HostClock.convert(self, guest: Guest, deadline: u64) -> HostTime {
 
   proof first_tick_to_reach(guest, @hz, @elapsed, ahead, wait.ticks)
 
-  HostTime.from_ticks(@elapsed + wait.ticks, wait.lead)
+  converted = HostTime.from_ticks(@elapsed + wait.ticks, wait.lead)
+  proof measured_from(guest, @hz, @elapsed, converted)
+  proof divides_as(wait.ticks * guest.hz + position.phase - wait.lead, @hz, ahead, 0)
+  converted
+}
+
+// The guest time that a deadline stands for can be worked out from where the guest is at any time.
+proof fn measured_from(guest: Guest, host_hz: Hertz, start: Int, deadline: HostTime) {
+  spec scaled =
+    (deadline.ticks() - start) * guest.hz + guest.phase_at(start, host_hz) - deadline.lead
+  spec ticks = guest.ticks_at(start, host_hz) - guest.offset + whole_ticks(scaled, host_hz)
+
+  claim guest.scaled_time_of(deadline).floor_div(host_hz) == ticks
+  claim guest.scaled_time_of(deadline).floor_mod(host_hz) == left_over(scaled, host_hz)
+
+  divides_as(guest.scaled_time_of(deadline), host_hz, ticks, left_over(scaled, host_hz))
 }
 
 // If `wait` host ticks only just cover the distance to a guest time that's `ahead`, then the guest

@@ -180,3 +180,118 @@ pub proof fn a_move_only_rounds_down(guest: Guest, from: HostClock, to: HostCloc
   claim to.guest_counter(moved(guest, from, to, 0)) == from.guest_counter(guest)
   claim phase * from.hz <= guest.phase_at(from.elapsed, from.hz) * to.hz < (phase + 1) * from.hz
 }
+
+// A timer that's set stays so as time goes by, and comes nearer by just what its guest has counted.
+// With the claims of `convert`, `pause` and `resume`, this covers any run of those calls.
+pub proof fn stays_set(clock: HostClock, later: HostClock, guest: Guest, deadline: HostTime) {
+  require clock.is_set(guest, deadline), later.hz == clock.hz, later.elapsed >= clock.elapsed
+
+  spec counted = if guest.is_paused() {
+    0
+  } else {
+    guest.ticks_at(later.elapsed, later.hz) - guest.ticks_at(clock.elapsed, clock.hz)
+  }
+
+  claim later.is_set(guest, deadline)
+  claim later.ticks_left(guest, deadline) == clock.ticks_left(guest, deadline) - counted
+
+  guest_time_only_rises(guest, clock.hz, clock.elapsed, later.elapsed)
+}
+
+// A timer that's set is due just when its guest is running and has no ticks left to count, however
+// it came to be set.
+pub proof fn due_with_no_ticks_left(clock: HostClock, guest: Guest, timers: [Timer], index: Size) {
+  require index < timers.size, timers[index].is_armed, clock.is_set(guest, timers[index].deadline)
+
+  spec deadline = timers[index].deadline
+  spec has_reached = not guest.is_paused() and clock.ticks_left(guest, deadline) <= 0
+
+  claim (timers[index].is_live() and deadline.ticks() <= clock.elapsed) == has_reached
+  claim if clock.next_timer(timers) == :due(index) { has_reached }
+  claim if has_reached { clock.next_timer(timers) is :due(_) }
+
+  if not guest.is_paused() { measured_from(guest, clock.hz, clock.elapsed, deadline) }
+}
+
+// None of a paused guest's timers is the next timer, whether it was paused or set since.
+pub fn paused_is_never_next(
+  clock: HostClock,
+  edit guest: Guest,
+  edit timers: [Timer],
+  index: Size,
+  deadline: u64,
+  later: HostClock,
+) -> Bool {
+  require clock.hz > 0, guest.hz > 0, not guest.is_paused()
+
+  claim succeeds and result
+
+  clock.pause(edit guest, edit timers)
+  if index < timers.size {
+    timers[index] = Timer { is_armed: true, deadline: later.convert(guest, deadline) }
+  }
+
+  later.next_timer(timers) == :idle
+}
+
+// Saving and restoring gives back the same guest and the same timer.
+pub proof fn saving_loses_nothing(clock: HostClock, guest: Guest, timer: Timer) {
+  require guest.is_paused(), guest.hz > 0
+  require clock.is_set(guest, timer.deadline) or timer.deadline == paused_end_of_time
+
+  claim restore_guest(save_guest(guest)) == guest
+  claim restore_timer(save_timer(timer)) == timer
+}
+
+// Whatever numbers are accepted make a paused guest, and a timer that's set or that never fires.
+// So the claims about those cover them.
+pub proof fn restored_is_set(clock: HostClock, saved_guest: SavedGuest, saved_timer: SavedTimer) {
+  require clock.hz > 0
+
+  claim if restore_guest(saved_guest) returns guest and restore_timer(saved_timer) returns timer {
+    guest.is_paused()
+      and guest.hz > 0
+      and (clock.is_set(guest, timer.deadline) or timer.deadline == paused_end_of_time)
+  }
+}
+
+// The whole of a move, in a guest's terms. It sets a timer `ahead` of its counter, runs on, and is
+// paused, saved, restored and resumed elsewhere. At any later reading, the timer is due if and only
+// if the ticks that it has counted on the two hosts add up to `ahead`.
+pub fn fires_on_time_after_a_move(
+  first: HostClock,
+  from: HostClock,
+  to: HostClock,
+  later: HostClock,
+  edit guest: Guest,
+  ahead: i128,
+  catch_up: u64,
+) -> ProofOnly<Bool> {
+  require first.hz > 0, guest.hz > 0, not guest.is_paused()
+  require from.hz == first.hz, from.elapsed >= first.elapsed
+  require to.hz > 0, later.hz == to.hz, later.elapsed >= to.elapsed
+  require -(1 << 63) < ahead <= 1 << 63
+
+  claim succeeds and result
+
+  spec counted_before =
+    guest.ticks_at(from.elapsed, from.hz) - guest.ticks_at(first.elapsed, from.hz)
+  deadline = first.guest_counter(guest) +% u64.wrap(ahead)
+  var timers = [Timer { is_armed: true, deadline: first.convert(guest, deadline) }]
+  prove first.ticks_left(guest, timers[0].deadline) == ahead
+  proof stays_set(first, from, guest, timers[0].deadline)
+
+  from.pause(edit guest, edit timers)
+  proof saving_loses_nothing(from, guest, timers[0])
+  guest = restore_guest(save_guest(guest))
+  timers[0] = restore_timer(save_timer(timers[0]))
+  to.resume(edit guest, edit timers, catch_up)
+
+  proof stays_set(to, later, guest, timers[0].deadline)
+  proof due_with_no_ticks_left(later, guest, timers, 0)
+  proof guest_time_only_rises(guest, to.hz, to.elapsed - catch_up, later.elapsed)
+
+  spec counted_after =
+    guest.ticks_at(later.elapsed, to.hz) - guest.ticks_at(to.elapsed - catch_up, to.hz)
+  proof_only((later.next_timer(timers) == :due(0)) == (counted_before + counted_after >= ahead))
+}
