@@ -19,6 +19,12 @@
 #error "A call on the interrupt path may not finish."
 #endif
 
+#if !defined deadlines_stet_finishes_HostClock_pause || !defined deadlines_stet_finishes_HostClock_resume || \
+    !defined deadlines_stet_finishes_save_guest || !defined deadlines_stet_finishes_restore_guest ||         \
+    !defined deadlines_stet_finishes_save_timer || !defined deadlines_stet_finishes_restore_timer
+#error "A call that moves a guest may not finish."
+#endif
+
 #define GHZ UINT64_C(1000000000)
 #define HALF_RANGE (UINT64_C(1) << 63)
 
@@ -339,6 +345,236 @@ static void test_cpus_sharing_a_clock(void) {
   CHECK(end.wraps == 1 && end.counter == total / 2);
 }
 
+// A guest that can be paused and moved, with a model of its time and of what one timer asked for.
+typedef struct {
+  deadlines_Guest handle;
+  bool is_paused;
+  uint64_t hz;
+  GuestTicks ticks, asked;
+  uint64_t phase, host_hz;  // It's `phase / host_hz` of the way into its next tick.
+} Mover;
+
+static void run_for(Mover *guest, uint64_t host_ticks) {
+  if (guest->is_paused) return;
+  GuestTicks parts = (GuestTicks)host_ticks * guest->hz + guest->phase;
+  guest->ticks += parts / guest->host_hz;
+  guest->phase = parts % guest->host_hz;
+}
+
+static Mover new_mover(const Host *host, uint64_t offset, uint64_t hz) {
+  Mover guest = {.handle = new_guest(offset, hz).handle, .hz = hz, .ticks = offset, .host_hz = host->hz};
+  run_for(&guest, (uint64_t)host->ticks);
+  return guest;
+}
+
+static deadlines_Timer set_ahead(const Host *host, Mover *guest, __int128 ahead) {
+  guest->asked = guest->ticks + ahead;
+  return (deadlines_Timer){true, deadlines_HostClock_convert(&host->clock, &guest->handle, (uint64_t)guest->asked)};
+}
+
+static void pause_guest(const Host *host, Mover *guest, deadlines_Timer *timers, size_t count) {
+  deadlines_MutableTimerSlice all = {timers, count};
+  CHECK(deadlines_HostClock_pause(&host->clock, &guest->handle, all).kind == deadlines_NothingOrRefusal_ok);
+  guest->is_paused = true;
+}
+
+static void resume_guest(const Host *host, Mover *guest, deadlines_Timer *timers, size_t count, uint64_t catch_up) {
+  deadlines_MutableTimerSlice all = {timers, count};
+  CHECK(deadlines_HostClock_resume(&host->clock, &guest->handle, all, catch_up).kind == deadlines_NothingOrRefusal_ok);
+  guest->is_paused = false;
+  guest->phase = (GuestTicks)guest->phase * host->hz / guest->host_hz;
+  guest->host_hz = host->hz;
+  run_for(guest, catch_up);
+}
+
+static void save_and_restore(Mover *guest, deadlines_Timer *timers, size_t count) {
+  deadlines_SavedGuestOrRefusal saved = deadlines_save_guest(&guest->handle);
+  CHECK(saved.kind == deadlines_SavedGuestOrRefusal_ok);
+  CHECK(saved.ok.counter == (uint64_t)guest->ticks && saved.ok.hz == guest->hz);
+  CHECK(saved.ok.phase == guest->phase && saved.ok.host_hz == guest->host_hz);
+  deadlines_GuestOrBadSave restored = deadlines_restore_guest(&saved.ok);
+  CHECK(restored.kind == deadlines_GuestOrBadSave_ok);
+  guest->handle = restored.ok;
+
+  for (size_t i = 0; i < count; i++) {
+    deadlines_SavedTimerOrRefusal saved_timer = deadlines_save_timer(&timers[i]);
+    CHECK(saved_timer.kind == deadlines_SavedTimerOrRefusal_ok);
+    deadlines_TimerOrBadSave restored_timer = deadlines_restore_timer(&saved_timer.ok);
+    CHECK(restored_timer.kind == deadlines_TimerOrBadSave_ok);
+    timers[i] = restored_timer.ok;
+  }
+}
+
+static bool is_due(const Mover *guest) { return !guest->is_paused && (__int128)(guest->asked - guest->ticks) <= 0; }
+
+static void check_mover(const Host *host, const Mover *guest, const deadlines_Timer *timer) {
+  CHECK(deadlines_HostClock_guest_counter(&host->clock, &guest->handle) == (uint64_t)guest->ticks);
+  deadlines_Next next = next_timer(host, timer, 1);
+  CHECK((next.kind == deadlines_Next_idle) == guest->is_paused);
+  CHECK((next.kind == deadlines_Next_due) == is_due(guest));
+
+  // Unless it's so overdue that it may tie, it's set for the first host tick that reaches it.
+  __int128 ahead = guest->asked - guest->ticks;
+  if (guest->is_paused || ahead < -(__int128)HALF_RANGE) return;
+  __int128 distance = ahead * host->hz - guest->phase, wait = distance / guest->hz + (distance % guest->hz > 0);
+  CHECK(ticks_of(timer->deadline) == host->ticks + wait);
+}
+
+// Gives a number from 1 to 2^63 - 1, which is often at one of those limits.
+static uint64_t edgy_size(void) {
+  return random_below(3) ? random_size() : random_below(2) ? 1 + random_below(2) : HALF_RANGE - 1 - random_below(2);
+}
+
+static void test_random_moves(void) {
+  for (int i = 0; i < 1000; i++) {
+    Host host = new_host(edgy_size(), random_below(UINT64_MAX));
+    Mover guest = new_mover(&host, random_below(UINT64_MAX), edgy_size());
+    deadlines_Timer timer = set_ahead(&host, &guest, edgy_size());
+    for (int step = 0; step < 200; step++) {
+      uint64_t ticks = edgy_size();
+      move_to(&host, host.ticks + ticks);
+      run_for(&guest, ticks);
+      check_mover(&host, &guest, &timer);
+
+      pause_guest(&host, &guest, &timer, 1);
+      if (random_below(4) == 0) timer = set_ahead(&host, &guest, (__int128)HALF_RANGE - random_below(UINT64_MAX));
+      move_to(&host, host.ticks + random_size());
+      check_mover(&host, &guest, &timer);
+
+      save_and_restore(&guest, &timer, 1);
+      if (random_below(2)) host = new_host(edgy_size(), random_below(UINT64_MAX));
+      resume_guest(&host, &guest, &timer, 1, random_below(2) * edgy_size());
+      check_mover(&host, &guest, &timer);
+      if (is_due(&guest)) timer = set_ahead(&host, &guest, edgy_size() + 1);
+    }
+  }
+}
+
+#define CHECK_FAILS(Result, call, reason)                                                     \
+  do {                                                                                        \
+    deadlines_##Result result = deadlines_##call;                                             \
+    CHECK(result.kind == deadlines_##Result##_failed && result.failed == deadlines_##reason); \
+  } while (0)
+
+static void test_refusals(void) {
+  static deadlines_HostClock zeroed_clock;
+  static deadlines_Guest zeroed_guest;
+  Host host = new_host(1000, 15);
+  Mover guest = new_mover(&host, 0, 300);
+  deadlines_Timer timer = set_ahead(&host, &guest, 6);
+  deadlines_MutableTimerSlice all = {&timer, 1};
+
+  CHECK_FAILS(NothingOrRefusal, HostClock_pause(&zeroed_clock, &guest.handle, all), Refusal_zeroed_clock);
+  CHECK_FAILS(NothingOrRefusal, HostClock_pause(&host.clock, &zeroed_guest, all), Refusal_zeroed_guest);
+  CHECK_FAILS(NothingOrRefusal, HostClock_resume(&host.clock, &guest.handle, all, 100), Refusal_not_paused);
+  CHECK_FAILS(SavedGuestOrRefusal, save_guest(&guest.handle), Refusal_not_paused);
+  CHECK_FAILS(SavedTimerOrRefusal, save_timer(&timer), Refusal_not_paused);
+  check_mover(&host, &guest, &timer);
+
+  pause_guest(&host, &guest, &timer, 1);
+  CHECK(timer.deadline.lead == deadlines_paused_lead);
+  CHECK_FAILS(NothingOrRefusal, HostClock_pause(&host.clock, &guest.handle, all), Refusal_already_paused);
+  CHECK_FAILS(NothingOrRefusal, HostClock_resume(&zeroed_clock, &guest.handle, all, 0), Refusal_zeroed_clock);
+  CHECK_FAILS(NothingOrRefusal, HostClock_resume(&host.clock, &zeroed_guest, all, 0), Refusal_zeroed_guest);
+  check_mover(&host, &guest, &timer);
+
+  // A guest needn't have any timers.
+  resume_guest(&host, &guest, NULL, 0, 0);
+  pause_guest(&host, &guest, NULL, 0);
+}
+
+// Saved numbers cross a network, so this tries every combination of awkward ones.
+static void test_untrusted_numbers(void) {
+  const uint64_t words[] = {0, 1, 2, HALF_RANGE - 1, HALF_RANGE, HALF_RANGE + 1, UINT64_MAX};
+  enum { WORDS = 7, FIELDS = 9 };
+  for (long choice = 0; choice < 7L * 7 * 7 * 7 * 7 * 7 * 7 * 7 * 7; choice++) {
+    uint64_t n[FIELDS];
+    for (long i = 0, rest = choice; i < FIELDS; i++, rest /= WORDS) n[i] = words[rest % WORDS];
+
+    deadlines_SavedGuest saved = {.counter = n[0], .hz = n[1], .phase = n[2], .host_hz = n[3]};
+    deadlines_GuestOrBadSave guest = deadlines_restore_guest(&saved);
+    bool is_good_guest = n[1] > 0 && n[1] < HALF_RANGE && n[2] < n[3] && n[3] < HALF_RANGE;
+    CHECK((guest.kind == deadlines_GuestOrBadSave_ok) == is_good_guest);
+
+    deadlines_SavedTimer saved_timer = {.is_armed = n[4], .ahead_high = (int64_t)n[5], .ahead_low = n[6]};
+    deadlines_TimerOrBadSave timer = deadlines_restore_timer(&saved_timer);
+    __int128 ahead = saved_timer.ahead_high * ((__int128)1 << 64) + n[6];
+    bool is_never = n[5] == INT64_MAX && n[6] == UINT64_MAX;
+    bool is_good_timer = n[4] <= 1 && (ahead <= HALF_RANGE || is_never);
+    CHECK((timer.kind == deadlines_TimerOrBadSave_ok) == is_good_timer);
+    if (!is_good_guest || !is_good_timer || n[7] == 0 || n[7] >= HALF_RANGE) continue;
+
+    Host host = new_host(n[7], UINT64_MAX);
+    Mover mover = {guest.ok, .is_paused = true, .hz = n[1], .ticks = n[0], .phase = n[2], .host_hz = n[3]};
+    CHECK(next_timer(&host, &timer.ok, 1).kind == deadlines_Next_idle);
+    resume_guest(&host, &mover, &timer.ok, 1, n[8]);
+    CHECK(deadlines_HostClock_guest_counter(&host.clock, &mover.handle) == (uint64_t)mover.ticks);
+    bool has_reached = !is_never && ahead <= (__int128)(mover.ticks - n[0]);
+    CHECK((next_timer(&host, &timer.ok, 1).kind == deadlines_Next_due) == (n[4] && has_reached));
+  }
+}
+
+static void test_moving_a_million_timers(void) {
+  enum { COUNT = 1000000 };
+  static deadlines_Timer timers[COUNT];
+  Host host = new_host(24000000, UINT64_MAX - 5);
+  Mover guest = new_mover(&host, 0, 3 * GHZ + 1);
+  for (int i = 0; i < COUNT; i++) timers[i] = set_ahead(&host, &guest, i - 1000);
+
+  pause_guest(&host, &guest, timers, COUNT);
+  CHECK(next_timer(&host, timers, COUNT).kind == deadlines_Next_idle);
+  save_and_restore(&guest, timers, COUNT);
+  host = new_host(5 * GHZ, 7);
+  resume_guest(&host, &guest, timers, COUNT, 0);
+  for (int i = 0; i < COUNT; i++) {
+    guest.asked = guest.ticks + i - 1000;
+    check_mover(&host, &guest, &timers[i]);
+  }
+}
+
+// Each CPU keeps pausing and resuming its own guest, while the others do too, under the same lock.
+static Mover cpu_movers[CPUS];
+
+static void *run_pausing_cpu(void *mover) {
+  Mover *guest = mover;
+  deadlines_Timer *timer = &cpu_timers[guest - cpu_movers];
+  for (int i = 0; i < INTERRUPTS; i++) {
+    pthread_rwlock_wrlock(&lock);
+    move_to(&shared_host, shared_host.ticks + TICKS_BETWEEN);
+    for (int cpu = 0; cpu < CPUS; cpu++) run_for(&cpu_movers[cpu], TICKS_BETWEEN);
+    if (is_due(guest) && random_below(2)) *timer = set_ahead(&shared_host, guest, random_below(10 * TICKS_BETWEEN));
+    if (guest->is_paused) {
+      resume_guest(&shared_host, guest, timer, 1, random_below(TICKS_BETWEEN));
+    } else {
+      pause_guest(&shared_host, guest, timer, 1);
+    }
+    pthread_rwlock_unlock(&lock);
+
+    pthread_rwlock_rdlock(&lock);
+    check_mover(&shared_host, guest, timer);
+    deadlines_Next next = next_timer(&shared_host, cpu_timers, CPUS);
+    if (next.kind == deadlines_Next_due) {
+      CHECK(is_due(&cpu_movers[next.due]));
+    } else {
+      for (int cpu = 0; cpu < CPUS; cpu++) CHECK(!is_due(&cpu_movers[cpu]));
+    }
+    pthread_rwlock_unlock(&lock);
+  }
+  return NULL;
+}
+
+static void test_cpus_pausing_their_guests(void) {
+  shared_host = new_host(3 * GHZ, 0 - (uint64_t)INTERRUPTS * TICKS_BETWEEN);
+  for (int i = 0; i < CPUS; i++) {
+    cpu_movers[i] = new_mover(&shared_host, random_below(UINT64_MAX), 1 + random_below(6 * GHZ));
+    cpu_timers[i] = set_ahead(&shared_host, &cpu_movers[i], 1);
+  }
+
+  pthread_t cpus[CPUS];
+  for (int i = 0; i < CPUS; i++) CHECK(pthread_create(&cpus[i], NULL, run_pausing_cpu, &cpu_movers[i]) == 0);
+  for (int i = 0; i < CPUS; i++) CHECK(pthread_join(cpus[i], NULL) == 0);
+}
+
 int main(void) {
   test_order_across_a_wrap();
   test_bad_frequencies();
@@ -353,6 +589,11 @@ int main(void) {
   test_zeroed_clock_and_guest();
   test_a_million_timers();
   test_cpus_sharing_a_clock();
+  test_random_moves();
+  test_refusals();
+  test_untrusted_numbers();
+  test_moving_a_million_timers();
+  test_cpus_pausing_their_guests();
   puts("The C tests passed.");
   return 0;
 }
