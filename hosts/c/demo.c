@@ -1,14 +1,11 @@
-// A hypervisor's timer path, on simulated hardware. The host's counter and each guest's wrap within
-// the first few seconds.
+// A hypervisor's timer path, on simulated hardware. The first host's counter and each guest's wrap
+// within the first few seconds. Then one guest moves to a second host, whose counter is slower.
 #include <inttypes.h>
 #include <stdio.h>
 #include <stdlib.h>
 #include "deadlines.h"
 
-#define HOST_HZ UINT64_C(3000000000)
-#define HOST_START (0 - 2 * HOST_HZ)
-
-enum { GUESTS = 3, FIRINGS = 10 };
+enum { RTC, ARM, X86, GUESTS };
 
 // The hardware: a counter, and a timer that interrupts when the counter reaches `compare`.
 typedef struct { uint64_t counter, compare; } Cpu;
@@ -22,48 +19,79 @@ static const struct { const char *name; uint64_t hz, seconds_to_wrap, period; } 
     {"x86", 2400000000, 3, 2650000001},
 };
 
-static Cpu cpu = {.counter = HOST_START};
-static deadlines_HostClock host;
-static deadlines_Guest guests[GUESTS];
+// This stands for the guests' own memory. A host isn't told a deadline again after a move.
 static uint64_t guest_deadlines[GUESTS];
-static deadlines_Timer timers[GUESTS];
-static int firings;
 
-static void set_timer(int64_t index, uint64_t deadline) {
+// Here each guest has one timer, at its own index.
+typedef struct {
+  uint64_t hz, start;
+  Cpu cpu;
+  deadlines_HostClock clock;
+  deadlines_Guest guests[GUESTS];
+  deadlines_Timer timers[GUESTS];
+  int firings;
+} Host;
+
+static Host new_host(uint64_t hz, uint64_t start) {
+  deadlines_HostClockOrBadFrequency made = deadlines_HostClock_new(hz, start);
+  if (made.kind != deadlines_HostClockOrBadFrequency_ok) abort();
+  return (Host){.hz = hz, .start = start, .cpu = {start, start}, .clock = made.ok};
+}
+
+static void read_clock(Host *host) {
+  // After a rejected reading the clock keeps its last good time, so no timer can fire early.
+  if (deadlines_HostClock_update(&host->clock, read_counter, &host->cpu).kind != deadlines_NothingOrBadReading_ok) {
+    fputs("The host's counter gave a bad reading.\n", stderr);
+  }
+}
+
+static uint64_t guest_counter(const Host *host, int64_t index) {
+  return deadlines_HostClock_guest_counter(&host->clock, &host->guests[index]);
+}
+
+static void begin_line(const Host *host, int64_t index) {
+  printf("%.3f s  host %016" PRIx64 "  %s ", (double)(host->cpu.counter - host->start) / host->hz,
+         host->cpu.counter, settings[index].name);
+}
+
+static void set_timer(Host *host, int64_t index, uint64_t deadline) {
   guest_deadlines[index] = deadline;
-  timers[index].deadline = deadlines_HostClock_convert(&host, &guests[index], deadline);
-  timers[index].is_armed = true;
+  host->timers[index].deadline = deadlines_HostClock_convert(&host->clock, &host->guests[index], deadline);
+  host->timers[index].is_armed = true;
 }
 
 // Stands in for injecting the interrupt, and for the guest's handler, which sets the timer again.
-static void fire(int64_t index) {
-  printf("%.3f s  host %016" PRIx64 "  %s asked for %016" PRIx64 ", sees %016" PRIx64 "\n",
-         (double)(cpu.counter - HOST_START) / HOST_HZ, cpu.counter, settings[index].name,
-         guest_deadlines[index], deadlines_HostClock_guest_counter(&host, &guests[index]));
-  firings++;
-  set_timer(index, guest_deadlines[index] + settings[index].period);
+static void fire(Host *host, int64_t index) {
+  begin_line(host, index);
+  printf("asked for %016" PRIx64 ", sees %016" PRIx64 "\n", guest_deadlines[index], guest_counter(host, index));
+  host->firings++;
+  set_timer(host, index, guest_deadlines[index] + settings[index].period);
 }
 
-static void on_timer_interrupt(void) {
-  // After a rejected reading the clock keeps its last good time, so no timer can fire early.
-  if (deadlines_HostClock_update(&host, read_counter, &cpu).kind != deadlines_NothingOrBadReading_ok) {
-    fputs("The host's counter gave a bad reading.\n", stderr);
-  }
-
-  deadlines_TimerSlice all = {timers, GUESTS};
+// Fires the timers that are due, and arms the real timer for the next.
+static void serve_timers(Host *host) {
+  deadlines_TimerSlice all = {host->timers, GUESTS};
   deadlines_Next next;
-  while ((next = deadlines_HostClock_next_timer(&host, all)).kind == deadlines_Next_due) {
-    timers[next.due].is_armed = false;
-    fire(next.due);
+  while ((next = deadlines_HostClock_next_timer(&host->clock, all)).kind == deadlines_Next_due) {
+    host->timers[next.due].is_armed = false;
+    fire(host, next.due);
   }
 
   // Even with no timer in sight, the clock needs a reading before half the range has gone by.
-  uint64_t next_reading = deadlines_HostClock_now(&host).counter + (UINT64_C(1) << 62);
+  uint64_t next_reading = deadlines_HostClock_now(&host->clock).counter + (UINT64_C(1) << 62);
   bool is_soon = next.kind == deadlines_Next_pending && deadlines_is_before(next.pending.counter, next_reading);
-  cpu.compare = is_soon ? next.pending.counter : next_reading;
+  host->cpu.compare = is_soon ? next.pending.counter : next_reading;
 
   // This counter stands still during the handler, but a real one may have passed `compare` by now.
   // A timer that only fires on equality would miss that, so its host has to check here.
+}
+
+static void run_for_firings(Host *host, int count) {
+  for (int end = host->firings + count; host->firings < end;) {
+    host->cpu.counter = host->cpu.compare;  // Sleep until the next interrupt.
+    read_clock(host);
+    serve_timers(host);
+  }
 }
 
 static deadlines_Guest new_guest(uint64_t offset, uint64_t hz) {
@@ -73,24 +101,67 @@ static deadlines_Guest new_guest(uint64_t offset, uint64_t hz) {
 }
 
 // Makes a guest whose counter shows `value` now.
-static deadlines_Guest guest_starting_at(uint64_t value, uint64_t hz) {
+static deadlines_Guest guest_starting_at(const Host *host, uint64_t value, uint64_t hz) {
   deadlines_Guest without_offset = new_guest(0, hz);
-  return new_guest(value - deadlines_HostClock_guest_counter(&host, &without_offset), hz);
+  return new_guest(value - deadlines_HostClock_guest_counter(&host->clock, &without_offset), hz);
+}
+
+// The numbers that cross the network.
+typedef struct {
+  deadlines_SavedGuest guest;
+  deadlines_SavedTimer timer;
+} Message;
+
+static Message send_guest(Host *host, int64_t index) {
+  read_clock(host);
+  deadlines_MutableTimerSlice its_timers = {&host->timers[index], 1};
+  deadlines_NothingOrRefusal paused = deadlines_HostClock_pause(&host->clock, &host->guests[index], its_timers);
+  if (paused.kind != deadlines_NothingOrRefusal_ok) abort();
+  begin_line(host, index);
+  printf("is paused at %016" PRIx64 "\n", guest_counter(host, index));
+  serve_timers(host);
+
+  deadlines_SavedGuestOrRefusal guest = deadlines_save_guest(&host->guests[index]);
+  deadlines_SavedTimerOrRefusal timer = deadlines_save_timer(&host->timers[index]);
+  if (guest.kind != deadlines_SavedGuestOrRefusal_ok || timer.kind != deadlines_SavedTimerOrRefusal_ok) abort();
+  return (Message){guest.ok, timer.ok};
+}
+
+// Returns false, and changes nothing, if a number in the message is out of range.
+static bool receive_guest(Host *host, int64_t index, const Message *message, uint64_t catch_up) {
+  deadlines_GuestOrBadSave guest = deadlines_restore_guest(&message->guest);
+  deadlines_TimerOrBadSave timer = deadlines_restore_timer(&message->timer);
+  if (guest.kind != deadlines_GuestOrBadSave_ok || timer.kind != deadlines_TimerOrBadSave_ok) return false;
+  host->guests[index] = guest.ok;
+  host->timers[index] = timer.ok;
+
+  read_clock(host);
+  deadlines_MutableTimerSlice its_timers = {&host->timers[index], 1};
+  deadlines_NothingOrRefusal resumed =
+      deadlines_HostClock_resume(&host->clock, &host->guests[index], its_timers, catch_up);
+  if (resumed.kind != deadlines_NothingOrRefusal_ok) abort();
+  begin_line(host, index);
+  printf("resumes at %016" PRIx64 "\n", guest_counter(host, index));
+  serve_timers(host);
+  return true;
 }
 
 int main(void) {
-  deadlines_HostClockOrBadFrequency made = deadlines_HostClock_new(HOST_HZ, read_counter(&cpu));
-  if (made.kind != deadlines_HostClockOrBadFrequency_ok) abort();
-  host = made.ok;
-
+  puts("The first host runs at 3 GHz.");
+  Host first = new_host(3000000000, 0 - UINT64_C(6000000000));
   for (int i = 0; i < GUESTS; i++) {
     uint64_t start = 0 - settings[i].seconds_to_wrap * settings[i].hz;
-    guests[i] = guest_starting_at(start, settings[i].hz);
-    set_timer(i, start + settings[i].period);
+    first.guests[i] = guest_starting_at(&first, start, settings[i].hz);
+    set_timer(&first, i, start + settings[i].period);
   }
 
-  while (firings < FIRINGS) {
-    on_timer_interrupt();
-    cpu.counter = cpu.compare;  // Sleep until the next interrupt.
-  }
+  run_for_firings(&first, 10);
+  first.cpu.counter += first.hz / 4;
+  Message message = send_guest(&first, ARM);
+  run_for_firings(&first, 4);
+
+  puts("The second host runs at 25 MHz.");
+  Host second = new_host(25000000, 0 - UINT64_C(50000000));
+  if (!receive_guest(&second, ARM, &message, 0)) abort();
+  run_for_firings(&second, 2);
 }
