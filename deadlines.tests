@@ -353,6 +353,19 @@ test "a paused guest's timers can be set and disarmed, and another guest's are u
   expect clock.next_timer(timers) == pending(3, 600)
 }
 
+test "a disarmed timer can be armed again without being set" {
+  var clock = HostClock.new(1000, 15), guest = Guest.new(0, 300)
+  var timers = [Timer { ..clock.timer(guest, 10), is_armed: false }]
+  clock.pause(edit guest, edit timers)
+  expect clock.next_timer([Timer { ..timers[0], is_armed: true }]) == :idle
+
+  save_and_restore(edit guest, edit timers)
+  clock.update(() => 500)
+  clock.resume(edit guest, edit timers, 0)
+  expect clock.next_timer(timers) == :idle
+  expect clock.next_timer([Timer { ..timers[0], is_armed: true }]) == pending(0, 519)
+}
+
 test "a fast guest's timer keeps its order with another's, though its counter has wrapped since" {
   var clock = HostClock.new(1, 0), guest = Guest.new(0, 1 << 62)
   var timers = [clock.timer(Guest.new(0, 1), 2), clock.timer(guest, 5)]
