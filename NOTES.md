@@ -20,11 +20,12 @@ None.
 - The host's time zero is when its counter last showed 0, as of the reading that the clock was made with. A host's CPUs share one clock.
 - Frequencies are from 1 to 2^63 - 1 Hz.
 - A reading that's 1 to 2^63 ticks behind the last one is rejected, with no tolerance for a small step back. Any other is a step forward, however long, so a larger drop is taken for a wrap.
-- After a rejected reading the clock stands still, until a reading is at or after the last good one. If the counter was reset for good, make a new clock, and move each guest to it by pausing and resuming.
+- After a rejected reading the clock stands still, until a reading is at or after the last good one. If the counter was reset for good, make a new clock, pause each guest on the old one, and resume it on the new.
 - A deadline that's 1 to 2^63 ticks ahead of the guest's counter is in the future. Any other has passed, and converts to the time when it did, so overdue timers keep their order. A paused guest's deadline is judged in the same way, against its standing counter.
 - So the rule that deadlines keep their order covers those within half the range of the guest's counter. All ones is an ordinary deadline, and doesn't mean "never".
 - Of timers with the same host deadline, the one with the lowest index is next.
 - A timer stays due until the host disarms it or sets it again, except while its guest is paused.
 - A timer that was due at a pause, or that a catch-up passes, is due at once on resuming. It's ordered as though the guest had been running all along. Those more than 2^63 guest ticks overdue may tie.
+- A disarmed timer keeps its deadline across a pause too, so the host may arm it again without setting it.
 - If a pause or a resume has several faults, an all-zero clock is reported first, and then an all-zero guest.
 - Only restoring checks for stray bytes.
