@@ -52,7 +52,7 @@ On one x86-64 machine, a conversion took 23 ns. `next_timer` looks at every time
 
 While a guest is paused, set and disarm its timers as usual. A deadline from `convert` is then only for storing in a timer: its `lead` is `deadlines_paused_lead`, and its other fields count guest ticks and aren't a host time.
 
-On resuming, the counter goes on from where it stood, with the part of a tick that had passed. On a host of another frequency, that part is rounded down to a multiple of 1/(new host frequency). Each timer keeps the guest time that it stood for. A call that's refused changes nothing, and gives `zeroed_clock`, `zeroed_guest`, `already_paused` or `not_paused`.
+On resuming, the counter goes on from where it stood, with the part of a tick that had passed. On a host of another frequency, that part is rounded down to a multiple of 1/(new host frequency). Each timer keeps the guest time that it stood for. Both calls refuse a `zeroed_clock` or a `zeroed_guest`, `pause` refuses a guest that's `already_paused`, and `resume` one that's `not_paused`. A refusal changes nothing.
 
 To move a paused guest, send one `SavedGuest` and a `SavedTimer` for each timer, in any encoding. Each number has 64 bits, and only `ahead_high` is signed.
 
@@ -80,7 +80,7 @@ For every counter value, offset and pair of supported frequencies:
 - Pausing and resuming at one host frequency gains and loses nothing but the catch-up. A move only adds the rounding above.
 - Pausing and resuming keep each timer armed or disarmed, and keep the guest time that it stands for. So after any number of them, it's due from the first host tick at which the counter has reached that time. One that's more than 2^63 + 1 seconds overdue is taken to be just that old.
 - `pause` and `resume` are refused in just the cases above, and then change nothing.
-- Saving and restoring gives back the same paused guest and timers. Restoring refuses just the numbers that are out of range, and the rules above cover whatever it accepts.
+- Saving and restoring gives back the same paused guest and paused timers, and never arms or disarms one. Restoring refuses just the numbers that are out of range, and the rules above cover whatever it accepts.
 - Nothing overflows or panics, for any catch-up or saved numbers, or with a zeroed clock or guest. A timer that was set with one of those is never due, even after a move.
 
 The claims are on the functions that C calls, and those about several calls are in [src/promises.stet](src/promises.stet). The compiler also checks that converting a deadline, reading a guest's counter, checking a reading, choosing a timer, pausing, resuming, saving and restoring never allocate or free.

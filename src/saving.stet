@@ -91,6 +91,9 @@ export fn save_timer(timer: Timer) -> SavedTimer fails Refusal {
   claim never allocates
   claim never frees
   claim if timer.is_live() { fails :not_paused } else { succeeds }
+  claim if succeeds {
+    result.is_armed == if timer.is_armed { 1 } else { 0 }
+  }
 
   if not timer.deadline.is_paused() {
     if timer.is_armed { fail :not_paused }
