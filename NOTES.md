@@ -1,19 +1,19 @@
 # Notes
 
 ## Open questions
-None.
+- Should setting a counter back take back a deadline that it had already reached? Today it doesn't, since a timer stays due and no interrupt is lost. So that timer can fire while the counter shows less than its deadline, and so can a disarmed one that the host arms again without setting it. If it should wait for the counter to get there again, "a timer stays due" needs an exception.
 
 ## Rules that must always hold
 1. A guest's timer never fires before its counter has reached the deadline.
 2. A converted deadline is never more than one host tick late.
-3. No counter value, offset, pair of supported frequencies, catch-up or saved numbers overflows or crashes the host.
+3. No counter value, whether read or set, offset, pair of supported frequencies, catch-up or saved numbers overflows or crashes the host.
 4. The next timer is the earliest armed one whose guest isn't paused, even across a wrap, so one guest's deadline never hides another's.
 5. Time never runs backwards: a reading that does is rejected, and changes nothing.
-6. Converting a deadline, choosing the next timer, pausing, resuming, saving and restoring never allocate or free memory.
-7. A clock or a guest that's all zeros stays stopped. It never crashes the host, and a timer that's set with one never fires, even after a pause or a move.
-8. A guest's counter counts only the time that it has run, plus any catch-up. Pausing and resuming at one host frequency, however often, gains and loses nothing. A move only rounds the part of a tick that had passed down to a multiple of 1/(new host frequency).
-9. Across any pauses and moves, no timer is lost, fires while its guest is paused, fires before the counter has reached its deadline, or is due later than the first host tick when it has.
-10. A pause or a resume that's refused changes nothing.
+6. Converting a deadline, choosing the next timer, setting a counter, pausing, resuming, saving and restoring never allocate or free memory.
+7. A clock or a guest that's all zeros stays stopped. It never crashes the host, and a timer that's set with one never fires, even after a pause, a move or a setting of the counter.
+8. A guest's counter shows exactly the value that it's set to, and otherwise counts only the time that it has run, plus any catch-up. Setting it, or pausing and resuming at one host frequency, however often, gains and loses no part of a tick. A move only rounds the part of a tick that had passed down to a multiple of 1/(new host frequency).
+9. Across any pauses, moves and settings of the counter, no timer is lost, fires while its guest is paused, fires before the counter has reached its deadline, or is due later than the first host tick when it has.
+10. A pause, a resume or a setting of the counter that's refused changes nothing.
 11. Restoring refuses any saved number that's out of range, and whatever it accepts obeys every rule.
 
 ## Other rules
@@ -27,5 +27,7 @@ None.
 - A timer stays due until the host disarms it or sets it again, except while its guest is paused.
 - A timer that was due at a pause, or that a catch-up passes, is due at once on resuming. It's ordered as though the guest had been running all along. Those more than 2^63 guest ticks overdue may tie.
 - A disarmed timer keeps its deadline across a pause too, so the host may arm it again without setting it.
-- If a pause or a resume has several faults, an all-zero clock is reported first, and then an all-zero guest.
+- When a counter is set, each of its guest's deadlines that it hadn't reached, armed or not, keeps its value and is judged against the new one by the usual rule. So it's due at once unless it's then 1 to 2^63 ticks ahead, even if that's because the counter was set a long way back.
+- A deadline that it had reached stays reached. If the counter is set 1 to 2^63 ticks ahead, that deadline is so much more overdue, which keeps it before those that the counter has jumped over. Otherwise it keeps its time on the host.
+- If a pause, a resume or a setting of the counter has several faults, an all-zero clock is reported first, and then an all-zero guest.
 - Only restoring checks for stray bytes.
