@@ -3,7 +3,7 @@
 // A panic in an interrupt handler would take down the host and all of its guests.
 must not panic
 
-part src/pausing, src/saving, src/promises
+part src/pausing, src/saving, src/setting, src/promises
 
 import ./src/counter { HostTime, end_of_time, half_range, paused_end_of_time, range, shown }
 import ./src/scaling {
@@ -210,8 +210,7 @@ export fn HostClock.convert(self, guest: Guest, deadline: u64) -> HostTime {
 
   if guest.is_paused() {
     if @hz == 0 or guest.hz == 0 { return paused_end_of_time }
-    distance = deadline -% guest.offset
-    return HostTime.paused(if distance <= half_range { distance } else { distance - range })
+    return HostTime.paused(counter.nearest(deadline -% guest.offset))
   }
 
   if @hz == 0 or guest.hz == 0 { return end_of_time }

@@ -22,6 +22,12 @@ export fn is_before(a: u64, b: u64) -> Bool {
   0 < b -% a < half_range
 }
 
+// Returns how far ahead of a counter a value is, given their wrapped difference. It's negative if
+// the value is nearer behind, and a tie goes to the future.
+pub fn nearest(distance: u64) -> i128 {
+  if distance <= half_range { distance } else { distance - range }
+}
+
 // Two times within half the range are ordered correctly, however many wraps come before them.
 pub proof fn order_survives_wrapping(first: Int, second: Int, a: u64, b: u64) {
   require a == shown(first), b == shown(second)

@@ -2,7 +2,7 @@
 
 part of deadlines
 
-// Why a call that needs a running guest, or a paused one, was refused.
+// Why a call that changes or saves a guest was refused.
 pub type Refusal =
   // The clock is all zeros, and wasn't made by `HostClock.new`.
   | zeroed_clock
