@@ -15,7 +15,7 @@
 // A release only defines these for a call that always returns, with no panic, heap or recursion.
 #if !defined deadlines_stet_finishes_HostClock_convert || !defined deadlines_stet_finishes_HostClock_next_timer || \
     !defined deadlines_stet_finishes_HostClock_guest_counter || !defined deadlines_stet_finishes_HostClock_now ||  \
-    !defined deadlines_stet_finishes_is_before
+    !defined deadlines_stet_finishes_is_before || !defined deadlines_stet_finishes_HostClock_set_guest_counter
 #error "A call on the interrupt path may not finish."
 #endif
 
@@ -359,6 +359,10 @@ static void run_for(Mover *guest, uint64_t host_ticks) {
   GuestTicks parts = (GuestTicks)host_ticks * guest->hz + guest->phase;
   guest->ticks += parts / guest->host_hz;
   guest->phase = parts % guest->host_hz;
+
+  // A timer that's left overdue would in the end wrap even these 128 bits, and seem to be ahead.
+  const __int128 long_ago = (__int128)1 << 64;
+  if ((__int128)(guest->asked - guest->ticks) < -long_ago) guest->asked = guest->ticks - long_ago;
 }
 
 static Mover new_mover(const Host *host, uint64_t offset, uint64_t hz) {
@@ -407,6 +411,23 @@ static void save_and_restore(Mover *guest, deadlines_Timer *timers, size_t count
 
 static bool is_due(const Mover *guest) { return !guest->is_paused && (__int128)(guest->asked - guest->ticks) <= 0; }
 
+// Sets the counter to `value`. A deadline that it had reached never gets later, and any other is
+// the nearest time when the counter shows it.
+static void set_counter(const Host *host, Mover *guest, deadlines_Timer *timers, size_t count, uint64_t value) {
+  deadlines_MutableTimerSlice all = {timers, count};
+  deadlines_NothingOrRefusal set = deadlines_HostClock_set_guest_counter(&host->clock, &guest->handle, all, value);
+  CHECK(set.kind == deadlines_NothingOrRefusal_ok);
+
+  bool had_reached = (__int128)(guest->asked - guest->ticks) <= 0;
+  int64_t behind = (int64_t)((uint64_t)guest->ticks - value);
+  guest->ticks -= behind;
+  if (!had_reached) {
+    guest->asked = guest->ticks - (int64_t)(value - (uint64_t)guest->asked);
+  } else if (behind > 0) {
+    guest->asked -= behind;
+  }
+}
+
 static void check_mover(const Host *host, const Mover *guest, const deadlines_Timer *timer) {
   CHECK(deadlines_HostClock_guest_counter(&host->clock, &guest->handle) == (uint64_t)guest->ticks);
   deadlines_Next next = next_timer(host, timer, 1);
@@ -450,6 +471,34 @@ static void test_random_moves(void) {
   }
 }
 
+static void test_random_counter_values(void) {
+  for (int i = 0; i < 1000; i++) {
+    Host host = new_host(edgy_size(), random_below(UINT64_MAX));
+    Mover guest = new_mover(&host, random_below(UINT64_MAX), edgy_size());
+    deadlines_Timer timer = set_ahead(&host, &guest, edgy_size());
+    for (int step = 0; step < 200; step++) {
+      uint64_t ticks = edgy_size();
+      move_to(&host, host.ticks + ticks);
+      run_for(&guest, ticks);
+      if (is_due(&guest) && random_below(2)) timer = set_ahead(&host, &guest, edgy_size() + 1);
+
+      bool is_moving = random_below(3) == 0;
+      if (is_moving) pause_guest(&host, &guest, &timer, 1);
+
+      // The value is at any distance from the counter or the deadline, and often 0 or 2^63.
+      uint64_t from = random_below(2) ? guest.ticks : guest.asked, distance = edgy_size() + random_below(3) - 1;
+      set_counter(&host, &guest, &timer, 1, random_below(2) ? from + distance : from - distance);
+      check_mover(&host, &guest, &timer);
+      if (!is_moving) continue;
+
+      save_and_restore(&guest, &timer, 1);
+      host = new_host(edgy_size(), random_below(UINT64_MAX));
+      resume_guest(&host, &guest, &timer, 1, random_below(2) * edgy_size());
+      check_mover(&host, &guest, &timer);
+    }
+  }
+}
+
 #define CHECK_FAILS(Result, call, reason)                                                     \
   do {                                                                                        \
     deadlines_##Result result = deadlines_##call;                                             \
@@ -467,6 +516,9 @@ static void test_refusals(void) {
   CHECK_FAILS(NothingOrRefusal, HostClock_pause(&zeroed_clock, &guest.handle, all), Refusal_zeroed_clock);
   CHECK_FAILS(NothingOrRefusal, HostClock_pause(&host.clock, &zeroed_guest, all), Refusal_zeroed_guest);
   CHECK_FAILS(NothingOrRefusal, HostClock_resume(&host.clock, &guest.handle, all, 100), Refusal_not_paused);
+  CHECK_FAILS(NothingOrRefusal, HostClock_set_guest_counter(&zeroed_clock, &guest.handle, all, 9), Refusal_zeroed_clock);
+  CHECK_FAILS(NothingOrRefusal, HostClock_set_guest_counter(&host.clock, &zeroed_guest, all, 9), Refusal_zeroed_guest);
+  CHECK(deadlines_HostClock_guest_counter(&host.clock, &zeroed_guest) == 0);
   CHECK_FAILS(SavedGuestOrRefusal, save_guest(&guest.handle), Refusal_not_paused);
   CHECK_FAILS(SavedTimerOrRefusal, save_timer(&timer), Refusal_not_paused);
   check_mover(&host, &guest, &timer);
@@ -480,6 +532,7 @@ static void test_refusals(void) {
 
   // A guest needn't have any timers.
   resume_guest(&host, &guest, NULL, 0, 0);
+  set_counter(&host, &guest, NULL, 0, 9);
   pause_guest(&host, &guest, NULL, 0);
 }
 
@@ -532,7 +585,23 @@ static void test_moving_a_million_timers(void) {
   }
 }
 
-// Each CPU keeps pausing and resuming its own guest, while the others do too, under the same lock.
+static void test_setting_a_counter_with_a_million_timers(void) {
+  enum { COUNT = 1000000 };
+  static deadlines_Timer timers[COUNT];
+  Host host = new_host(24000000, UINT64_MAX - 5);
+  Mover guest = new_mover(&host, 0, 3 * GHZ + 1);
+  GuestTicks first_asked = guest.ticks - 1000;
+  for (int i = 0; i < COUNT; i++) timers[i] = set_ahead(&host, &guest, i - 1000);
+
+  set_counter(&host, &guest, timers, COUNT, (uint64_t)guest.ticks + COUNT / 2);
+  for (int i = 0; i < COUNT; i++) {
+    guest.asked = first_asked + i;
+    check_mover(&host, &guest, &timers[i]);
+  }
+}
+
+// Each CPU keeps pausing and resuming its own guest, and setting its counter, while the others do
+// too, under the same lock.
 static Mover cpu_movers[CPUS];
 
 static void *run_pausing_cpu(void *mover) {
@@ -543,6 +612,9 @@ static void *run_pausing_cpu(void *mover) {
     move_to(&shared_host, shared_host.ticks + TICKS_BETWEEN);
     for (int cpu = 0; cpu < CPUS; cpu++) run_for(&cpu_movers[cpu], TICKS_BETWEEN);
     if (is_due(guest) && random_below(2)) *timer = set_ahead(&shared_host, guest, random_below(10 * TICKS_BETWEEN));
+    if (random_below(4) == 0) {
+      set_counter(&shared_host, guest, timer, 1, guest->ticks + random_below(10 * TICKS_BETWEEN) - 5 * TICKS_BETWEEN);
+    }
     if (guest->is_paused) {
       resume_guest(&shared_host, guest, timer, 1, random_below(TICKS_BETWEEN));
     } else {
@@ -590,9 +662,11 @@ int main(void) {
   test_a_million_timers();
   test_cpus_sharing_a_clock();
   test_random_moves();
+  test_random_counter_values();
   test_refusals();
   test_untrusted_numbers();
   test_moving_a_million_timers();
+  test_setting_a_counter_with_a_million_timers();
   test_cpus_pausing_their_guests();
   puts("The C tests passed.");
   return 0;
