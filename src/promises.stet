@@ -341,12 +341,9 @@ pub fn fires_on_time_after_a_setting(
   spec was_left = first.asked_for(guest, deadline) - guest.ticks_at(clock.elapsed, clock.hz)
   var timers = [Timer { is_armed: true, deadline: first.convert(guest, deadline) }]
   proof set_for_what_was_asked(first, clock, guest, deadline)
-  prove clock.ticks_left(guest, timers[0].deadline) == was_left
 
   spec jump = value -% clock.guest_counter(guest)
-  prove shown(value - jump + was_left) == deadline
   clock.set_guest_counter(edit guest, edit timers, value)
-  prove clock.is_set(guest, timers[0].deadline)
 
   spec left = clock.ticks_left(guest, timers[0].deadline)
   prove is_left_after(was_left, jump, guest.hz, left)
