@@ -1,5 +1,6 @@
 // A hypervisor's timer path, on simulated hardware. The first host's counter and each guest's wrap
-// within the first few seconds. Then one guest moves to a second host, whose counter is slower.
+// within the first few seconds. Then one guest moves to a second host, whose counter is slower,
+// and there sets its own counter back.
 #include <inttypes.h>
 #include <stdio.h>
 #include <stdlib.h>
@@ -100,10 +101,14 @@ static deadlines_Guest new_guest(uint64_t offset, uint64_t hz) {
   return made.ok;
 }
 
-// Makes a guest whose counter shows `value` now.
-static deadlines_Guest guest_starting_at(const Host *host, uint64_t value, uint64_t hz) {
-  deadlines_Guest without_offset = new_guest(0, hz);
-  return new_guest(value - deadlines_HostClock_guest_counter(&host->clock, &without_offset), hz);
+// Handles a guest's write to its own counter.
+static void set_counter(Host *host, int64_t index, uint64_t value) {
+  read_clock(host);
+  deadlines_MutableTimerSlice its_timers = {&host->timers[index], 1};
+  deadlines_NothingOrRefusal set =
+      deadlines_HostClock_set_guest_counter(&host->clock, &host->guests[index], its_timers, value);
+  if (set.kind != deadlines_NothingOrRefusal_ok) abort();
+  serve_timers(host);
 }
 
 // The numbers that cross the network.
@@ -151,10 +156,12 @@ int main(void) {
   Host first = new_host(3000000000, 0 - UINT64_C(6000000000));
   for (int i = 0; i < GUESTS; i++) {
     uint64_t start = 0 - settings[i].seconds_to_wrap * settings[i].hz;
-    first.guests[i] = guest_starting_at(&first, start, settings[i].hz);
+    first.guests[i] = new_guest(0, settings[i].hz);
+    set_counter(&first, i, start);
     set_timer(&first, i, start + settings[i].period);
   }
 
+  serve_timers(&first);
   run_for_firings(&first, 10);
   first.cpu.counter += first.hz / 4;
   Message message = send_guest(&first, ARM);
@@ -164,4 +171,10 @@ int main(void) {
   Host second = new_host(25000000, 0 - UINT64_C(50000000));
   if (!receive_guest(&second, ARM, &message, 0)) abort();
   run_for_firings(&second, 2);
+
+  // It sets its counter back by a second, so its timer takes a second longer.
+  set_counter(&second, ARM, guest_counter(&second, ARM) - settings[ARM].hz);
+  begin_line(&second, ARM);
+  printf("sets its counter to %016" PRIx64 "\n", guest_counter(&second, ARM));
+  run_for_firings(&second, 1);
 }

@@ -18,3 +18,5 @@ The second host runs at 25 MHz.
 0.000 s  host fffffffffd050f80  arm resumes at 000000000277b6c0
 1.052 s  host fffffffffe966604  arm asked for 0000000003abf100, sees 0000000003abf100
 2.354 s  host 0000000000871a97  arm asked for 0000000005296940, sees 0000000005296940
+2.354 s  host 0000000000871a97  arm sets its counter to 0000000004047140
+4.656 s  host 0000000003f5476a  arm asked for 0000000006a6e180, sees 0000000006a6e180
