@@ -1,5 +1,5 @@
 # Guest Timer Deadline Keeper
-A library for a hypervisor written in C. It converts each guest's timer deadline, through that guest's offset and frequency, into a value of the host's counter, and says which timer fires next, even when the counters wrap. It can pause a guest, move it to another host and resume it. It needs no heap or C library.
+A library for a hypervisor written in C. It converts each guest's timer deadline, through that guest's offset and frequency, into a value of the host's counter, and says which timer fires next, even when the counters wrap. It can set a guest's counter, and can pause a guest, move it to another host and resume it. It needs no heap or C library.
 
 ## Build it and run the demo
 
@@ -8,7 +8,7 @@ A library for a hypervisor written in C. It converts each guest's timer deadline
     cc -O2 -iquote dist/c hosts/c/demo.c dist/deadlines_rt.o dist/c/libdeadlines.a -o dist/demo
     dist/demo
 
-[The demo](hosts/c/demo.c) is a whole timer interrupt path on simulated hardware, with three guests whose counters wrap within seconds, and one of which then moves to a second host. Start from that. `test/hosts.sh` runs it and [the C tests](hosts/c/tests.c).
+[The demo](hosts/c/demo.c) is a whole timer interrupt path on simulated hardware, with three guests whose counters wrap within seconds, and one of which then moves to a second host and sets its counter back. Start from that. `test/hosts.sh` runs it and [the C tests](hosts/c/tests.c).
 
 A hypervisor is usually compiled with `-mgeneral-regs-only` or `-mno-sse`. Then add `-include hosts/c/no_sse.h` for deadlines_rt.c, and for each file that includes deadlines.h.
 
@@ -18,10 +18,11 @@ Each name begins with `deadlines_`, and dist/c/deadlines.h has the details.
 | Call | What it does |
 |-|-|
 | `HostClock_new(hz, reading)` | Makes the host's clock. A frequency is from 1 to 2^63 - 1 Hz. |
-| `Guest_new(offset, hz)` | Makes a guest, whose counter is `offset + floor(host ticks * hz / host hz)`, wrapped to 64 bits, until it's first paused. The host's ticks go on counting when its counter wraps. |
+| `Guest_new(offset, hz)` | Makes a guest, whose counter is `offset + floor(host ticks * hz / host hz)`, wrapped to 64 bits, until it's first paused or its counter is set. The host's ticks go on counting when its counter wraps. |
 | `HostClock_update(&clock, read_counter, context)` | Reads the host's counter through your function, and fails if it went backwards. The calls below use this reading. |
 | `HostClock_now(&clock)` | Gives that reading as a `HostTime`: the counter's value, and how often it has wrapped. |
 | `HostClock_guest_counter(&clock, &guest)` | Gives what the guest's counter shows. |
+| `HostClock_set_guest_counter(&clock, &guest, timers, value)` | Makes it show `value`, and moves the guest's timers to match. |
 | `HostClock_convert(&clock, &guest, deadline)` | Gives the `HostTime` of a guest's deadline. Store all of it in your own array of `Timer`s, since its `lead` keeps the guest's exact time for a pause. |
 | `HostClock_next_timer(&clock, timers)` | Finds the earliest armed timer, which is `due` now, `pending` at a counter value, or too `distant` for the real timer yet. It leaves out paused guests' timers, and with no other armed it gives `idle`. |
 | `HostClock_pause(&clock, &guest, timers)` | Stops a guest's counter and its timers. |
@@ -37,15 +38,22 @@ The host has to:
 - make one clock, and share it between its CPUs. Two that were made either side of a wrap disagree about every guest's counter;
 - call `update` at the start of each interrupt or trap, and at least every 2^63 - 1 ticks (97 years at 3 GHz);
 - keep other CPUs and interrupts away from a clock while `update` runs, and not use that clock from `read_counter`;
-- not change a timer or a guest while a call is reading it, from another CPU or an interrupt. `pause` and `resume` change both. A `HostTime` is three words, and one that's half written can be due early;
+- not change a timer or a guest while a call is reading it, from another CPU or an interrupt. `pause`, `resume` and `set_guest_counter` change both. A `HostTime` is three words, and one that's half written can be due early;
 - check with `is_before` that the counter hasn't just passed a `pending` value, if its real timer only fires on equality;
 - expect early interrupts with nothing due, if its real timer compares without wrapping and a `pending` value is beyond the wrap;
 - use a running guest and its timers only with the clock that converted its deadlines or resumed it;
-- give `pause` and `resume` all of that guest's timers and no other's, and then call `next_timer` to arm its real timer again;
-- convert a guest's deadline again after changing its offset or frequency;
+- give `pause`, `resume` and `set_guest_counter` all of that guest's timers and no other's, and then call `next_timer` to arm its real timer again;
+- convert a guest's deadline again after making the guest anew with another offset or frequency;
 - disarm the timer instead of converting a deadline of all ones, if its guests mean "never" by that. It's an ordinary deadline here, which has already passed while the guest's counter is low.
 
-On one x86-64 machine, a conversion took 23 ns. `next_timer` looks at every timer, and took 1.6 ns for each of 10,000, or 3.8 ns for each of a million. Pausing or resuming took about 30 ns for each timer. The header asks for 72 KB of stack, but nearly all of that is margin. If an interrupt's stack is smaller, start from `deadlines_stet_own_stack`, which is 320 bytes on x86-64 (144 without `pause` and `resume`), and add what your `read_counter` and the header's inline functions take.
+On one x86-64 machine, a conversion took 23 ns. `next_timer` looks at every timer, and took 1.6 ns for each of 10,000, or 3.8 ns for each of a million. Pausing or resuming took about 30 ns for each timer. Setting a counter took about 130 ns with one timer, and 50 ns for each of many. The header asks for 72 KB of stack, but nearly all of that is margin. If an interrupt's stack is smaller, start from `deadlines_stet_own_stack`, which is 416 bytes on x86-64 (320 without `set_guest_counter`, and 144 without `pause` and `resume` too), and add what your `read_counter` and the header's inline functions take.
+
+## Setting a guest's counter
+`set_guest_counter` handles a guest's write to its own counter, with any 64-bit value. The counter shows it as of the last reading, and steps at the same host ticks as it would have. A paused guest stays paused, and is saved and resumed with the new value. The call refuses a `zeroed_clock` or a `zeroed_guest`, and then changes nothing.
+
+It takes the guest's timers as `pause` does, so the host needn't convert any deadline again:
+- A timer that's still waiting keeps its deadline, which is judged against the new value as `convert` would judge it. So it waits longer if the counter is set back, and is due at once if the counter is set past it.
+- A timer whose deadline had been reached stays due, even if the counter is set back before it. To have it wait for that value again, convert its deadline again.
 
 ## Pausing and moving a guest
 `pause` and `resume` take the guest's timers as one slice, which may be part of the array that `next_timer` reads. If they aren't side by side, copy them out for the call, and back afterwards.
@@ -71,26 +79,28 @@ Saving refuses a zeroed or running guest, and an armed timer that isn't paused. 
 For every counter value, offset and pair of supported frequencies:
 - A running guest's converted deadline is the first host tick at which the guest's counter has reached it. So it's never early, and is less than one host tick late. A deadline means the nearest time when the counter shows that value, as of the last reading.
 - `next_timer` never calls a timer due before its guest's counter has reached the deadline. Once it has, and unless the guest is paused, that timer or one that's no later is due.
-- A guest's counter is exactly the formula above, until it's first paused.
+- A guest's counter is exactly the formula above, until it's first paused or set.
 - `next_timer` picks the earliest armed timer that isn't paused, however far apart the deadlines are, and calls it due exactly when the last reading has reached it.
-- Of two deadlines of one running guest, the later never converts to an earlier time, even if they're set at different readings. Each has to be up to 2^63 ticks ahead of the guest's counter when it's set, or less than that behind.
+- Of two deadlines of one running guest, the later never converts to an earlier time, even if they're set at different readings. Each has to be up to 2^63 ticks ahead of the guest's counter when it's set, or less than that behind, and the counter mustn't be set in between.
 - `is_before` orders any two times that are less than half the counter's range apart.
 - `update` calls your function exactly once, and never moves the clock back. It rejects a reading that's 1 to 2^63 ticks behind the last one, and then changes nothing. Any other moves the clock on to it, for the first 2^62 wraps. A larger drop looks just like a wrap, and isn't detected (see [NOTES.md](NOTES.md)).
 - A paused guest's counter stands still, and none of its timers is the next timer.
 - Pausing and resuming at one host frequency gains and loses nothing but the catch-up. A move only adds the rounding above.
 - Pausing and resuming keep each timer armed or disarmed, and keep the guest time that it stands for. So after any number of them, it's due from the first host tick at which the counter has reached that time. One that's more than 2^63 + 1 seconds overdue is taken to be just that old.
-- `pause` and `resume` are refused in just the cases above, and then change nothing.
+- A counter that's set shows exactly that value, and keeps its frequency and the part of a tick that had passed. A running guest's then steps at the same host ticks as it would have, and a paused guest stays paused.
+- Setting a counter keeps each of the timers that it's given armed or disarmed. A deadline that had been reached stays so. Any other is due from the first host tick at which the counter, from its new value, has reached it.
+- `pause`, `resume` and `set_guest_counter` are refused in just the cases above, and then change nothing.
 - Saving and restoring gives back the same paused guest and paused timers, and never arms or disarms one. Restoring refuses just the numbers that are out of range, and the rules above cover whatever it accepts.
-- Nothing overflows or panics, for any catch-up or saved numbers, or with a zeroed clock or guest. A timer that was set with one of those is never due, even after a move.
+- Nothing overflows or panics, for any value that a counter is set to, catch-up or saved numbers, or with a zeroed clock or guest. A timer that was set with one of those is never due, even after a move or a setting of the counter.
 
-The claims are on the functions that C calls, and those about several calls are in [src/promises.stet](src/promises.stet). The compiler also checks that converting a deadline, reading a guest's counter, checking a reading, choosing a timer, pausing, resuming, saving and restoring never allocate or free.
+The claims are on the functions that C calls, and those about several calls are in [src/promises.stet](src/promises.stet). The compiler also checks that converting a deadline, reading or setting a guest's counter, checking a reading, choosing a timer, pausing, resuming, saving and restoring never allocate or free.
 
 The proofs are about the Stet source, and assume that the host does its duties above. Those of `update` hold whatever number `read_counter` returns, but say nothing of what else that function does, or of whether it returns. That's why the header lists limits under them.
 
 ## What's only tested
-- The C interface and the machine code, against a model in C: at the limits of frequencies and distances, on random deadlines and moves, on saved numbers at their limits, with a million timers, and with four threads that share a clock and timers and pause their guests. Each test runs both with and without the library's constructor, which only chooses faster code for newer processors.
+- The C interface and the machine code, against a model in C: at the limits of frequencies and distances, on random deadlines, moves and settings of the counter, on saved numbers at their limits, with a million timers, and with four threads that share a clock and timers, pause their guests and set their counters. Each test runs both with and without the library's constructor, which only chooses faster code for newer processors.
 - That zeroed memory in C is the stopped clock or guest that the proofs are about.
 - The demo, and that the library links without an allocator, and on x86-64 uses no vector or float register.
 
 ## What's checked at run time
-Restoring checks the saved numbers. A null `read_counter` traps, and so does a count of timers of 2^48 or more, or a clock, a guest and timers that overlap in `pause` or `resume`. Nothing checks the host's other duties, so a clock or a guest that holds stray bytes can still give wrong times or crash.
+Restoring checks the saved numbers. A null `read_counter` traps, and so does a count of timers of 2^48 or more, or a clock, a guest and timers that overlap in `pause`, `resume` or `set_guest_counter`. Nothing checks the host's other duties, so a clock or a guest that holds stray bytes can still give wrong times or crash.

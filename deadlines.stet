@@ -124,9 +124,9 @@ spec fn Guest.phase_at(self, host_ticks: Int, host_hz: Hertz) -> Int {
 }
 
 // Returns what the guest's counter showed at the last accepted reading. That's its offset plus
-// `host ticks * guest hz / host hz`, rounded down and wrapped to 64 bits, until it's first paused.
-// If the clock or the guest is all zeros, it's just the offset. A paused guest's counter stands
-// still, whatever the clock.
+// `host ticks * guest hz / host hz`, rounded down and wrapped to 64 bits, until it's first paused
+// or set. If the clock or the guest is all zeros, it's just the offset. A paused guest's counter
+// stands still, whatever the clock.
 export fn HostClock.guest_counter(self, guest: Guest) -> u64 {
   claim never allocates
   claim never frees
