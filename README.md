@@ -52,7 +52,7 @@ On one x86-64 machine, a conversion took 23 ns. `next_timer` looks at every time
 `set_guest_counter` handles a guest's write to its own counter, with any 64-bit value. The counter shows it as of the last reading, and steps at the same host ticks as it would have. A paused guest stays paused, and is saved and resumed with the new value. The call refuses a `zeroed_clock` or a `zeroed_guest`, and then changes nothing.
 
 It takes the guest's timers as `pause` does, so the host needn't convert any deadline again:
-- A timer that's still waiting keeps its deadline, which is judged against the new value as `convert` would judge it. So it waits longer if the counter is set back, and is due at once if the counter is set past it.
+- A timer that's still waiting keeps its deadline, which is judged against the new value as `convert` would judge it. So it's due at once if the counter is set past it. If the counter is set back it waits longer, unless that leaves it more than 2^63 ticks ahead, and then it's due at once too.
 - A timer whose deadline had been reached stays due, even if the counter is set back before it. To have it wait for that value again, convert its deadline again.
 
 ## Pausing and moving a guest
@@ -76,22 +76,36 @@ To move a paused guest, send one `SavedGuest` and a `SavedTimer` for each timer,
 Saving refuses a zeroed or running guest, and an armed timer that isn't paused. Restoring can't notice damage that leaves every number in range.
 
 ## What's proved
-For every counter value, offset and pair of supported frequencies:
-- A running guest's converted deadline is the first host tick at which the guest's counter has reached it. So it's never early, and is less than one host tick late. A deadline means the nearest time when the counter shows that value, as of the last reading.
-- `next_timer` never calls a timer due before its guest's counter has reached the deadline. Once it has, and unless the guest is paused, that timer or one that's no later is due.
-- A guest's counter is exactly the formula above, until it's first paused or set.
-- `next_timer` picks the earliest armed timer that isn't paused, however far apart the deadlines are, and calls it due exactly when the last reading has reached it.
-- Of two deadlines of one running guest, the later never converts to an earlier time, even if they're set at different readings. Each has to be up to 2^63 ticks ahead of the guest's counter when it's set, or less than that behind, and the counter mustn't be set in between.
+These hold for every counter value, offset and pair of supported frequencies.
+
+Deadlines and timers:
+- A running guest's converted deadline is the first host tick at which the guest's counter has reached it. So it's never early, and is less than one host tick late.
+- `next_timer` picks the earliest armed timer that isn't paused, however far apart the deadlines are. Of those on the same host tick, it picks the lowest index.
+- It never calls a timer due before its guest's counter has reached the deadline. Once it has, and unless the guest is paused, that timer or one that's no later is due.
+- Of two deadlines of one running guest, the later never converts to an earlier time. That holds even at different readings, unless the guest was paused or its counter was set in between.
+
+Counters:
+- A guest's counter follows the formula given for `Guest_new`, until it's first paused or set.
 - `is_before` orders any two times that are less than half the counter's range apart.
-- `update` calls your function exactly once, and never moves the clock back. It rejects a reading that's 1 to 2^63 ticks behind the last one, and then changes nothing. Any other moves the clock on to it, for the first 2^62 wraps. A larger drop looks just like a wrap, and isn't detected (see [NOTES.md](NOTES.md)).
+- `update` calls your function exactly once, and never moves the clock back. It rejects a reading that's 1 to 2^63 ticks behind the last one, and then changes nothing. Any other moves the clock on to it, for the first 2^62 wraps. So a larger drop is taken for a wrap (see [NOTES.md](NOTES.md)).
+
+Pausing, moving and setting a counter:
 - A paused guest's counter stands still, and none of its timers is the next timer.
-- Pausing and resuming at one host frequency gains and loses nothing but the catch-up. A move only adds the rounding above.
-- Pausing and resuming keep each timer armed or disarmed, and keep the guest time that it stands for. So after any number of them, it's due from the first host tick at which the counter has reached that time. One that's more than 2^63 + 1 seconds overdue is taken to be just that old.
-- A counter that's set shows exactly that value, and keeps its frequency and the part of a tick that had passed. A running guest's then steps at the same host ticks as it would have, and a paused guest stays paused.
-- Setting a counter keeps each of the timers that it's given armed or disarmed. A deadline that had been reached stays so. Any other is due from the first host tick at which the counter, from its new value, has reached it.
-- `pause`, `resume` and `set_guest_counter` are refused in just the cases above, and then change nothing.
-- Saving and restoring gives back the same paused guest and paused timers, and never arms or disarms one. Restoring refuses just the numbers that are out of range, and the rules above cover whatever it accepts.
-- Nothing overflows or panics, for any value that a counter is set to, catch-up or saved numbers, or with a zeroed clock or guest. A timer that was set with one of those is never due, even after a move or a setting of the counter.
+- A resumed guest's counter goes on from exactly where it stood, plus any catch-up. On a host of another frequency, the part of a tick that had passed is rounded down, as described above.
+- After any number of pauses and moves, each timer is still due from the first host tick at which the running counter has reached its deadline. One that's more than 2^63 + 1 seconds overdue is taken to be just that old.
+- A counter that's set shows exactly that value, and keeps its frequency and the part of a tick that had passed. A running guest's counter then steps at the same host ticks as it would have, and a paused guest stays paused.
+- When a counter is set, a timer that was still waiting keeps its deadline, and is due once the counter has reached that from its new value.
+- Saving and restoring gives back the same paused guest and paused timers. Restoring refuses just the numbers that are out of range, and these rules cover whatever it accepts.
+- None of these calls arms or disarms a timer.
+- `pause`, `resume` and `set_guest_counter` are refused in just the cases given in their sections, and then change nothing.
+
+Any input:
+- Nothing overflows or panics, whatever the catch-up, the saved numbers or the value that a counter is set to, and even with a zeroed clock or guest.
+- A timer that was set with a zeroed clock or guest is never due, even after a move or a setting of the counter.
+
+Two things limit what "reached" and "later" mean in these rules:
+- A deadline means the nearest time when the counter shows that value. So one that's more than 2^63 ticks ahead counts as passed, and one that's 2^63 or more behind counts as still to come. A waiting deadline is judged again when the counter is set, so setting it back can make a very distant timer due at once.
+- A deadline that has been reached stays reached. So after a counter is set back, a timer can be due while the counter shows less than its deadline.
 
 The claims are on the functions that C calls, and those about several calls are in [src/promises.stet](src/promises.stet). The compiler also checks that converting a deadline, reading or setting a guest's counter, checking a reading, choosing a timer, pausing, resuming, saving and restoring never allocate or free.
 
