@@ -20,3 +20,38 @@ None of these is counted as a bug, since README.md or NOTES.md allows it, but ea
 4. **Firing many timers that are due together takes quadratic time,** since each needs its own `next_timer`, which looks at them all. It took 3 ms for 1,000, 0.15 s for 10,000 and 17 s for 100,000. A large catch-up or a counter that's set ahead can make all of a guest's timers due. README.md only gives the time of one call. How many timers should a host be able to have?
 
 Already settled, and still so: a host counter that's reset to 0 two seconds before its wrap is taken to have wrapped, which fired a timer that was a second away.
+
+## 2027-01-07, second review, of cf33add
+One bug was found. It only affects a host that can pause a guest, resume it or set its counter between converting a deadline and storing it.
+
+Unless a case says otherwise, the host runs at 1000 Hz, and the guest at 300 Hz with offset 0.
+
+### The bug
+**A timer is lost, fires while its guest is paused, or fires early, on a host that does every duty in README.md.** In each row the guest has one timer, which starts as all zeros and is given to every call that takes timers. At reading 15, the host makes the calls shown, and then stores what `convert` gave in that timer and arms it. No call is refused.
+
+| Calls before the store | The right answer | What it did |
+|-|-|-|
+| `pause`, `convert(100)`, `resume` with no catch-up | `pending` at 334, and `due` from then on | `idle`, even at reading 1000, when the counter shows 300 |
+| `convert(100)`, `pause` | `idle`, since the guest is paused | `due` at reading 334, with the guest paused at 4 |
+| `convert(100)`, `set_guest_counter(0)` | `pending` until 347, when the counter reaches 100 | `due` at reading 334, when the counter shows 96 |
+
+Rule 9 in NOTES.md rules out all three. README.md's duties only keep other CPUs away while a call is running, and don't say that a converted deadline can go stale before it's stored.
+
+It happens with real threads. One set a timer a million times, taking a lock for `convert` and again for the store, while another paused and resumed the guest under that lock. The timer was lost 124,158 times, and was live on a paused guest 276,784 times. With the lock held across both, neither happened.
+
+### What was tried
+The first review covered the arithmetic, so this one looked at the host around it, using the freestanding C release.
+- An interrupt after each of 5 million instructions, across all 15 calls, with and without the constructor. Each one overwrote the memory below the stack pointer, and called the library itself. No answer changed.
+- The C tests at `-O0`, `-Os` and `-O3`, with link-time optimization, a static link, an 8-byte-aligned stack, and the address, undefined-behavior and thread sanitizers, which only see the C. All passed, and so did the demo under valgrind. The header compiles as C++, and with a kernel's flags and no C library's headers.
+- The release for 64-bit Arm builds, needs no C library, and uses no vector register. It was disassembled, but not run.
+- Calls in unusual orders, a guest that misbehaves, and NOTES.md's way to recover from a reset counter, which works.
+
+### For the owner to decide
+The documents allow each of these, but each could hurt a user.
+
+1. **A guest that keeps setting a passed deadline is always next.** A second guest, at 1000 Hz, has a timer set for 10. From reading 10 on, the first sets its timer for 0 before each `next_timer`. In a million readings, the overdue second timer was never chosen. The demo, which hosts are told to start from, gets into this when a guest sets its counter ahead, since it runs the guest's handler inside its loop. Setting the `arm` guest's counter to 2^48 kept it there for 11 million firings, and 2^62 hadn't finished after 20 s. Should README.md tell a host to fire every due timer before it lets any be set again?
+2. **A timer that's left out of `resume` doesn't fire, and there's no warning.** Set a timer for 100, pause at reading 15, and save it. Resume the guest, and only then restore the timer, as a host might whose devices are restored last. The answer is still `idle` when the counter shows 300. The host broke a listed duty, but should README.md say outright that every timer has to be restored first?
+3. **Two deadlines of a fast guest can fire in the wrong order.** The host runs at 25 MHz and the guest at 2.4 GHz. At reading 0, set timer 0 for 96 and timer 1 for 1. Both fall on host tick 1, so timer 0 fires first, by the rule for ties. SPEC.md says that deadlines are ordered correctly. Should ties go to the earlier guest time?
+4. **A catch-up that should have been negative is taken as huge.** A host that subtracts two machines' wall clocks may get -1, which C passes as 2^64 - 1. The counter then goes from 4 to 5,534,023,222,112,865,489, and its timer is due. The ticket for pausing allowed any 64-bit count. Should README.md warn of this?
+
+Already settled, and still so: one stray reading that's 2^40 ticks ahead is accepted. It fires the timers that it passes, and the true readings after it are rejected until they catch up.
