@@ -197,6 +197,7 @@ test "a timer stays due however long it's left" {
 
 const zeroed_clock = HostClock { hz: 0, elapsed: 0 }
 const zeroed_guest = Guest { offset: 0, hz: 0 }
+const unused_timer = Timer { is_armed: false, deadline: HostTime { wraps: 0, counter: 0 } }
 
 test "a zeroed guest's counter stays at 0, and its timer never fires" (clock: HostClock, at: u64) {
   expect clock.guest_counter(zeroed_guest) == 0
@@ -333,9 +334,8 @@ test "the timers that a catch-up passes are due in order" {
 
 test "a paused guest's timers can be set and disarmed, and another guest's are untouched" {
   var clock = HostClock.new(1000, 0), guest = Guest.new(0, 300)
-  unused = Timer { is_armed: false, deadline: HostTime.from_ticks(0) }
   other = clock.timer(Guest.new(0, 1000), 600)
-  var timers = [clock.timer(guest, 3), clock.timer(guest, 10), unused, other]
+  var timers = [clock.timer(guest, 3), clock.timer(guest, 10), unused_timer, other]
   clock.update(() => 15)
   expect clock.next_timer(timers) == :due(0)
 
@@ -524,8 +524,7 @@ test "setting a counter a thousand times gains and loses nothing" {
 test "setting a counter leaves another guest's counter and timer alone" {
   var clock = HostClock.new(1000, 0), guest = Guest.new(0, 300)
   other = Guest.new(0, 1000)
-  unused = Timer { is_armed: false, deadline: HostTime.from_ticks(0) }
-  var timers = [unused, unused, unused, clock.timer(other, 600)]
+  var timers = [unused_timer, unused_timer, unused_timer, clock.timer(other, 600)]
   clock.update(() => 15)
   clock.set_guest_counter(edit guest, edit timers[..3], half_range)
   expect clock.guest_counter(other) == 15
@@ -620,4 +619,33 @@ test "a timer that was set with a zeroed clock still never fires after the count
   var timers = [zeroed_clock.timer(guest, 0)]
   HostClock.new(1000, 15).set_either_way(edit guest, edit timers, each(u64(0), half_range, top))
   expect timers[0].deadline == end_of_time
+}
+
+test "a timer that's set during a pause is pending once its guest resumes" {
+  var clock = HostClock.new(1000, 0), guest = Guest.new(0, 300), timers = [unused_timer]
+  clock.update(() => 15)
+  clock.pause(edit guest, edit timers)
+  deadline = clock.convert(guest, 100)
+  clock.resume(edit guest, edit timers, 0)
+  timers[0] = Timer { is_armed: true, deadline }
+  expect clock.next_timer(timers) == pending(0, 334)
+}
+
+test "a timer that's set just before a pause doesn't fire during it" {
+  var clock = HostClock.new(1000, 0), guest = Guest.new(0, 300), timers = [unused_timer]
+  clock.update(() => 15)
+  deadline = clock.convert(guest, 100)
+  clock.pause(edit guest, edit timers)
+  timers[0] = Timer { is_armed: true, deadline }
+  clock.update(() => 334)
+  expect clock.next_timer(timers) == :idle
+}
+
+test "a timer that's set just before the counter is follows the counter" {
+  var clock = HostClock.new(1000, 0), guest = Guest.new(0, 300), timers = [unused_timer]
+  clock.update(() => 15)
+  deadline = clock.convert(guest, 100)
+  clock.set_guest_counter(edit guest, edit timers, 0)
+  timers[0] = Timer { is_armed: true, deadline }
+  expect clock.next_timer(timers) == pending(0, 347)
 }

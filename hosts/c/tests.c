@@ -647,6 +647,61 @@ static void test_cpus_pausing_their_guests(void) {
   for (int i = 0; i < CPUS; i++) CHECK(pthread_join(cpus[i], NULL) == 0);
 }
 
+// One CPU keeps setting a timer while another pauses and resumes its guest. Neither holds the lock
+// for more than one call.
+static struct {
+  pthread_mutex_t lock;
+  Host host;
+  Mover guest;
+  deadlines_Timer timer;
+  bool was_set, is_over;
+} race = {.lock = PTHREAD_MUTEX_INITIALIZER};
+
+#define WITH_LOCK(...)                \
+  do {                                \
+    pthread_mutex_lock(&race.lock);   \
+    __VA_ARGS__;                      \
+    pthread_mutex_unlock(&race.lock); \
+  } while (0)
+
+static void check_race(void) {
+  deadlines_Next next = next_timer(&race.host, &race.timer, 1);
+  if (race.guest.is_paused || !race.was_set) {
+    CHECK(next.kind == deadlines_Next_idle);
+  } else {
+    CHECK(next.kind == deadlines_Next_pending && next.pending.counter == 334);
+  }
+}
+
+static void *keep_pausing(void *unused) {
+  for (bool is_over = false; !is_over;) {
+    WITH_LOCK(pause_guest(&race.host, &race.guest, &race.timer, 1));
+    WITH_LOCK(check_race());
+    WITH_LOCK(resume_guest(&race.host, &race.guest, &race.timer, 1, 0));
+    WITH_LOCK(check_race(); is_over = race.is_over);
+  }
+  return unused;
+}
+
+static void test_setting_a_timer_while_another_cpu_pauses(void) {
+  race.host = new_host(1000, 0);
+  race.guest = new_mover(&race.host, 0, 300);
+  move_to(&race.host, 15);
+  run_for(&race.guest, 15);
+
+  pthread_t other;
+  CHECK(pthread_create(&other, NULL, keep_pausing, NULL) == 0);
+  for (int i = 0; i < 1000000; i++) {
+    deadlines_HostTime deadline;
+    WITH_LOCK(deadline = deadlines_HostClock_convert(&race.host.clock, &race.guest.handle, 100));
+    WITH_LOCK(race.timer = (deadlines_Timer){true, deadline}; race.was_set = true);
+    WITH_LOCK(check_race());
+  }
+
+  WITH_LOCK(race.is_over = true);
+  CHECK(pthread_join(other, NULL) == 0);
+}
+
 int main(void) {
   test_order_across_a_wrap();
   test_bad_frequencies();
@@ -668,6 +723,7 @@ int main(void) {
   test_moving_a_million_timers();
   test_setting_a_counter_with_a_million_timers();
   test_cpus_pausing_their_guests();
+  test_setting_a_timer_while_another_cpu_pauses();
   puts("The C tests passed.");
   return 0;
 }
