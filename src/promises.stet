@@ -378,3 +378,80 @@ proof fn only_one_is_nearest(clock: HostClock, guest: Guest, deadline: u64, ahea
     clock.asked_for(guest, deadline) == guest.ticks_at(clock.elapsed, clock.hz) + ahead
   }
 }
+
+// A call that a host makes on a guest with one timer. Any other may come between two of them.
+pub type Call = update(u64) | convert(u64) | store | pause | resume(u64) | set_counter(u64)
+
+// Whether a timer is true to a guest that has `left` ticks to count until it reaches `deadline`.
+spec fn HostClock.is_true_to(self, guest: Guest, timer: Timer, deadline: u64, left: Int) -> Bool {
+  timer.is_armed
+    and @is_set(guest, timer.deadline)
+    and if left > 0 {
+      @ticks_left(guest, timer.deadline) == left and shown(@guest_counter(guest) + left) == deadline
+    } else {
+      @ticks_left(guest, timer.deadline) <= 0
+    }
+}
+
+// A timer is set, and the host then makes any calls in any order, some of which may be refused. The
+// timer is left out just while its guest is paused, and is otherwise due if and only if the counter
+// has reached its deadline. So it's never lost or early.
+pub fn fires_on_time_after_any_calls(
+  edit clock: HostClock,
+  edit guest: Guest,
+  first_deadline: u64,
+  calls: [Call],
+) -> ProofOnly<Bool> {
+  require clock.hz > 0, guest.hz > 0
+
+  claim result
+
+  var deadline = first_deadline
+  var asked = deadline, converted = clock.convert(guest, deadline)
+  var timers = [Timer { is_armed: true, deadline: converted }]
+  spec var left: Int = counter.nearest(deadline -% clock.guest_counter(guest))
+
+  for call in calls {
+    invariant clock.is_true_to(guest, timers[0], deadline, left)
+
+    match call {
+      :update(reading) => {
+        was = clock
+        clock.update(() => reading) catch _ { continue }
+        proof stays_set(was, clock, guest, timers[0].deadline)
+        proof guest_time_only_rises(guest, clock.hz, was.elapsed, clock.elapsed)
+        if not guest.is_paused() {
+          spec left -= guest.ticks_at(clock.elapsed, clock.hz)
+            - guest.ticks_at(was.elapsed, clock.hz)
+        }
+      }
+      :convert(value) => {
+        asked = value
+        converted = clock.convert(guest, asked)
+      }
+      :store => {
+        deadline = asked
+        timers[0] = Timer { is_armed: true, deadline: converted }
+        spec left = counter.nearest(deadline -% clock.guest_counter(guest))
+      }
+      :pause => clock.pause(edit guest, edit timers) catch _ {}
+      :resume(catch_up) => {
+        clock.resume(edit guest, edit timers, catch_up) catch _ { continue }
+        spec start = clock.elapsed - catch_up
+        proof guest_time_only_rises(guest, clock.hz, start, clock.elapsed)
+        spec left -= guest.ticks_at(clock.elapsed, clock.hz) - guest.ticks_at(start, clock.hz)
+      }
+      :set_counter(value) => {
+        clock.set_guest_counter(edit guest, edit timers, value) catch _ { continue }
+        spec left = if left > 0 { counter.nearest(deadline -% value) } else { left }
+      }
+    }
+  }
+
+  proof due_with_no_ticks_left(clock, guest, timers, 0)
+  next = clock.next_timer(timers)
+  proof_only(
+    (next == :idle) == guest.is_paused()
+      and (next == :due(0)) == (not guest.is_paused() and left <= 0),
+  )
+}
