@@ -9,10 +9,10 @@
 3. No counter value, whether read or set, offset, pair of supported frequencies, catch-up or saved numbers overflows or crashes the host.
 4. The next timer is the earliest armed one whose guest isn't paused, even across a wrap, so one guest's deadline never hides another's.
 5. Time never runs backwards: a reading that does is rejected, and changes nothing.
-6. Converting a deadline, choosing the next timer, setting a counter, pausing, resuming, saving and restoring never allocate or free memory.
+6. Converting a deadline, setting a timer, choosing the next timer, setting a counter, pausing, resuming, saving and restoring never allocate or free memory.
 7. A clock or a guest that's all zeros stays stopped. It never crashes the host, and a timer that's set with one never fires, even after a pause, a move or a setting of the counter.
 8. A guest's counter shows exactly the value that it's set to, and otherwise counts only the time that it has run, plus any catch-up. Setting it, or pausing and resuming at one host frequency, however often, gains and loses no part of a tick. A move only rounds the part of a tick that had passed down to a multiple of 1/(new host frequency).
-9. Across any pauses, moves and settings of the counter, no timer is lost, fires while its guest is paused, fires before the counter has reached its deadline, or is due later than the first host tick when it has.
+9. Across any pauses, moves and settings of the counter, however they fall between a host's calls, no timer is lost, fires while its guest is paused, fires before the counter has reached its deadline, or is due later than the first host tick when it has.
 10. A pause, a resume or a setting of the counter that's refused changes nothing.
 11. Restoring refuses any saved number that's out of range, and whatever it accepts obeys every rule.
 

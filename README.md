@@ -23,7 +23,8 @@ Each name begins with `deadlines_`, and dist/c/deadlines.h has the details.
 | `HostClock_now(&clock)` | Gives that reading as a `HostTime`: the counter's value, and how often it has wrapped. |
 | `HostClock_guest_counter(&clock, &guest)` | Gives what the guest's counter shows. |
 | `HostClock_set_guest_counter(&clock, &guest, timers, value)` | Makes it show `value`, and moves the guest's timers to match. |
-| `HostClock_convert(&clock, &guest, deadline)` | Gives the `HostTime` of a guest's deadline. Store all of it in your own array of `Timer`s, since its `lead` keeps the guest's exact time for a pause. |
+| `HostClock_set_timer(&clock, &guest, &timer, deadline)` | Sets a `Timer` in your own array for a guest's deadline, and arms it. To disarm it, clear its `is_armed`. |
+| `HostClock_convert(&clock, &guest, deadline)` | Only gives the `HostTime` of that deadline, which is good until the guest is next paused or resumed, or its counter is set. |
 | `HostClock_next_timer(&clock, timers)` | Finds the earliest armed timer, which is `due` now, `pending` at a counter value, or too `distant` for the real timer yet. It leaves out paused guests' timers, and with no other armed it gives `idle`. |
 | `HostClock_pause(&clock, &guest, timers)` | Stops a guest's counter and its timers. |
 | `HostClock_resume(&clock, &guest, timers, catch_up)` | Starts them again, on any clock, as if that had been done `catch_up` of its ticks ago. |
@@ -31,32 +32,34 @@ Each name begins with `deadlines_`, and dist/c/deadlines.h has the details.
 | `restore_guest(&saved)`, `restore_timer(&saved)` | Make them again, still paused, or say which number is out of range. |
 | `is_before(a, b)` | Orders two raw counter values across a wrap. |
 
-A `Timer` that's all zeros isn't armed, and a clock or a guest that's all zeros is stopped. With either of those, `guest_counter` stays at the guest's offset, and `convert` gives a time that's never due, whose `wraps` is `INT64_MAX` and whose `counter` is `UINT64_MAX`. On a zeroed clock, `update` fails with `zeroed_clock`.
+A `Timer` that's all zeros isn't armed, and a clock or a guest that's all zeros is stopped. With either of those, `guest_counter` stays at the guest's offset, and `convert` and `set_timer` give a time that's never due, whose `wraps` is `INT64_MAX` and whose `counter` is `UINT64_MAX`. On a zeroed clock, `update` fails with `zeroed_clock`.
 
 The host has to:
 - pass only clocks and guests that the library made or that are all zeros, no null pointer for one or for `read_counter`, and the true size of its timers;
 - make one clock, and share it between its CPUs. Two that were made either side of a wrap disagree about every guest's counter;
 - call `update` at the start of each interrupt or trap, and at least every 2^63 - 1 ticks (97 years at 3 GHz);
 - keep other CPUs and interrupts away from a clock while `update` runs, and not use that clock from `read_counter`;
-- not change a timer or a guest while a call is reading it, from another CPU or an interrupt. `pause`, `resume` and `set_guest_counter` change both. A `HostTime` is three words, and one that's half written can be due early;
+- not change a timer or a guest while a call is reading it, from another CPU or an interrupt. `set_timer` changes its timer, and `pause`, `resume` and `set_guest_counter` change both. A `HostTime` is three words, and one that's half written can be due early;
+- set timers with `set_timer`. If it stores what `convert` gave instead, it has to store all three words, before that guest is paused or resumed or its counter is set. The same goes for a copy of a timer. Otherwise the timer can be lost, or fire early or while its guest is paused;
+- disarm and fire a `due` timer before anything changes that timer or its guest, so under the same lock as `next_timer`;
 - check with `is_before` that the counter hasn't just passed a `pending` value, if its real timer only fires on equality;
 - expect early interrupts with nothing due, if its real timer compares without wrapping and a `pending` value is beyond the wrap;
 - use a running guest and its timers only with the clock that converted its deadlines or resumed it;
 - give `pause`, `resume` and `set_guest_counter` all of that guest's timers and no other's, and then call `next_timer` to arm its real timer again;
-- convert a guest's deadline again after making the guest anew with another offset or frequency;
-- disarm the timer instead of converting a deadline of all ones, if its guests mean "never" by that. It's an ordinary deadline here, which has already passed while the guest's counter is low.
+- set a guest's timers again after making the guest anew with another offset or frequency;
+- disarm the timer instead of setting it for a deadline of all ones, if its guests mean "never" by that. It's an ordinary deadline here, which has already passed while the guest's counter is low.
 
 On one x86-64 machine, a conversion took 23 ns. `next_timer` looks at every timer, and took 1.6 ns for each of 10,000, or 3.8 ns for each of a million. Pausing or resuming took about 30 ns for each timer. Setting a counter took about 130 ns with one timer, and 50 ns for each of many. The header asks for 72 KB of stack, but nearly all of that is margin. If an interrupt's stack is smaller, start from `deadlines_stet_own_stack`, which is 416 bytes on x86-64 (320 without `set_guest_counter`, and 144 without `pause` and `resume` too), and add what your `read_counter` and the header's inline functions take.
 
 ## Setting a guest's counter
 `set_guest_counter` handles a guest's write to its own counter, with any 64-bit value. The counter shows it as of the last reading, and steps at the same host ticks as it would have. A paused guest stays paused, and is saved and resumed with the new value. The call refuses a `zeroed_clock` or a `zeroed_guest`, and then changes nothing.
 
-It takes the guest's timers as `pause` does, so the host needn't convert any deadline again:
+It takes the guest's timers as `pause` does, so the host needn't set any of them again:
 - A timer that's still waiting keeps its deadline, which is judged against the new value as `convert` would judge it. So it's due at once if the counter is set past it. If the counter is set back it waits longer, unless that leaves it more than 2^63 ticks ahead, and then it's due at once too.
-- A timer whose deadline had been reached stays due, even if the counter is set back before it. To have it wait for that value again, convert its deadline again.
+- A timer whose deadline had been reached stays due, even if the counter is set back before it. To have it wait for that value again, set it again.
 
 ## Pausing and moving a guest
-`pause` and `resume` take the guest's timers as one slice, which may be part of the array that `next_timer` reads. If they aren't side by side, copy them out for the call, and back afterwards.
+`pause` and `resume` take the guest's timers as one slice, which may be part of the array that `next_timer` reads. If they aren't side by side, copy them out for the call and back afterwards, all under one lock.
 
 While a guest is paused, set and disarm its timers as usual. A deadline from `convert` is then only for storing in a timer: its `lead` is `deadlines_paused_lead`, and its other fields count guest ticks and aren't a host time.
 
@@ -80,6 +83,7 @@ These hold for every counter value, offset and pair of supported frequencies.
 
 Deadlines and timers:
 - A running guest's converted deadline is the first host tick at which the guest's counter has reached it. So it's never early, and is less than one host tick late.
+- `set_timer` stores just that time, and arms the timer.
 - `next_timer` picks the earliest armed timer that isn't paused, however far apart the deadlines are. Of those on the same host tick, it picks the lowest index.
 - It never calls a timer due before its guest's counter has reached the deadline. Once it has, and unless the guest is paused, that timer or one that's no later is due.
 - Of two deadlines of one running guest, the later never converts to an earlier time. That holds even at different readings, unless the guest was paused or its counter was set in between.
@@ -95,6 +99,7 @@ Pausing, moving and setting a counter:
 - After any number of pauses and moves, each timer is still due from the first host tick at which the running counter has reached its deadline. One that's more than 2^63 + 1 seconds overdue is taken to be just that old.
 - A counter that's set shows exactly that value, and keeps its frequency and the part of a tick that had passed. A running guest's counter then steps at the same host ticks as it would have, and a paused guest stays paused.
 - When a counter is set, a timer that was still waiting keeps its deadline, and is due once the counter has reached that from its new value.
+- A timer that's set by `set_timer` is never lost or early, and never due while its guest is paused, however readings, pauses, resumes and settings of the counter fall between the host's calls.
 - Saving and restoring gives back the same paused guest and paused timers. Restoring refuses just the numbers that are out of range, and these rules cover whatever it accepts.
 - None of these calls arms or disarms a timer.
 - `pause`, `resume` and `set_guest_counter` are refused in just the cases given in their sections, and then change nothing.
@@ -107,14 +112,14 @@ Two things limit what "reached" and "later" mean in these rules:
 - A deadline means the nearest time when the counter shows that value. So one that's more than 2^63 ticks ahead counts as passed, and one that's 2^63 or more behind counts as still to come. A waiting deadline is judged again when the counter is set, so setting it back can make a very distant timer due at once.
 - A deadline that has been reached stays reached. So after a counter is set back, a timer can be due while the counter shows less than its deadline.
 
-The claims are on the functions that C calls, and those about several calls are in [src/promises.stet](src/promises.stet). The compiler also checks that converting a deadline, reading or setting a guest's counter, checking a reading, choosing a timer, pausing, resuming, saving and restoring never allocate or free.
+The claims are on the functions that C calls, and those about several calls are in [src/promises.stet](src/promises.stet). The compiler also checks that converting a deadline, setting a timer, reading or setting a guest's counter, checking a reading, choosing a timer, pausing, resuming, saving and restoring never allocate or free.
 
 The proofs are about the Stet source, and assume that the host does its duties above. Those of `update` hold whatever number `read_counter` returns, but say nothing of what else that function does, or of whether it returns. That's why the header lists limits under them.
 
 ## What's only tested
-- The C interface and the machine code, against a model in C: at the limits of frequencies and distances, on random deadlines, moves and settings of the counter, on saved numbers at their limits, with a million timers, and with four threads that share a clock and timers, pause their guests and set their counters. Each test runs both with and without the library's constructor, which only chooses faster code for newer processors.
+- The C interface and the machine code, against a model in C: at the limits of frequencies and distances, on random deadlines, moves and settings of the counter, on saved numbers at their limits, with a million timers, with four threads that share a clock and timers, pause their guests and set their counters, and with one that sets a timer while another pauses its guest. Each test runs both with and without the library's constructor, which only chooses faster code for newer processors.
 - That zeroed memory in C is the stopped clock or guest that the proofs are about.
 - The demo, and that the library links without an allocator, and on x86-64 uses no vector or float register.
 
 ## What's checked at run time
-Restoring checks the saved numbers. A null `read_counter` traps, and so does a count of timers of 2^48 or more, or a clock, a guest and timers that overlap in `pause`, `resume` or `set_guest_counter`. Nothing checks the host's other duties, so a clock or a guest that holds stray bytes can still give wrong times or crash.
+Restoring checks the saved numbers. A null `read_counter` traps, and so does a count of timers of 2^48 or more, or a clock, a guest and timers that overlap in `set_timer`, `pause`, `resume` or `set_guest_counter`. Nothing checks the host's other duties, so a clock or a guest that holds stray bytes can still give wrong times or crash.

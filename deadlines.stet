@@ -183,6 +183,9 @@ spec fn HostClock.is_set(self, guest: Guest, deadline: HostTime) -> Bool {
 //
 // If the guest is paused, the deadline is judged against its standing counter, and the result is
 // only for storing in one of its timers.
+//
+// The result is only good until the guest is next paused or resumed, or its counter is set, since
+// those calls can't move a deadline that isn't in a timer yet. `set_timer` leaves no such gap.
 export fn HostClock.convert(self, guest: Guest, deadline: u64) -> HostTime {
   claim never allocates
   claim never frees
@@ -236,6 +239,16 @@ export fn HostClock.convert(self, guest: Guest, deadline: u64) -> HostTime {
   proof measured_from(guest, @hz, @elapsed, converted)
   proof divides_as(wait.ticks * guest.hz + position.phase - wait.lead, @hz, ahead, 0)
   converted
+}
+
+// Sets one of a guest's timers for `deadline`, as `convert` judges it, and arms it. The guest may
+// be paused. Call `next_timer` afterwards.
+export fn HostClock.set_timer(self, guest: Guest, edit timer: Timer, deadline: u64) {
+  claim never allocates
+  claim never frees
+  claim timer.is_armed and timer.deadline == @convert(guest, deadline)
+
+  timer = Timer { is_armed: true, deadline: @convert(guest, deadline) }
 }
 
 // The guest time that a deadline stands for can be worked out from where the guest is at any time.

@@ -151,7 +151,20 @@ test "conversion is exact at every combination of limits" {
 }
 
 fn HostClock.timer(self, guest: Guest, deadline: u64) -> Timer {
-  Timer { is_armed: true, deadline: @convert(guest, deadline) }
+  var timer = unused_timer
+  @set_timer(guest, edit timer, deadline)
+  timer
+}
+
+test "setting a timer is converting, storing and arming, whatever it held" (
+  clock: HostClock,
+  guest: Guest,
+  was: Timer,
+  deadline: u64,
+) {
+  var timer = was
+  clock.set_timer(guest, edit timer, deadline)
+  expect timer == Timer { is_armed: true, deadline: clock.convert(guest, deadline) }
 }
 
 test "two guests' timers fire in order across the host's wrap" {
@@ -625,27 +638,24 @@ test "a timer that's set during a pause is pending once its guest resumes" {
   var clock = HostClock.new(1000, 0), guest = Guest.new(0, 300), timers = [unused_timer]
   clock.update(() => 15)
   clock.pause(edit guest, edit timers)
-  deadline = clock.convert(guest, 100)
+  clock.set_timer(guest, edit timers[0], 100)
   clock.resume(edit guest, edit timers, 0)
-  timers[0] = Timer { is_armed: true, deadline }
   expect clock.next_timer(timers) == pending(0, 334)
 }
 
 test "a timer that's set just before a pause doesn't fire during it" {
   var clock = HostClock.new(1000, 0), guest = Guest.new(0, 300), timers = [unused_timer]
   clock.update(() => 15)
-  deadline = clock.convert(guest, 100)
+  clock.set_timer(guest, edit timers[0], 100)
   clock.pause(edit guest, edit timers)
-  timers[0] = Timer { is_armed: true, deadline }
   clock.update(() => 334)
   expect clock.next_timer(timers) == :idle
 }
 
-test "a timer that's set just before the counter is follows the counter" {
+test "a timer that's set just before its counter is set follows that counter" {
   var clock = HostClock.new(1000, 0), guest = Guest.new(0, 300), timers = [unused_timer]
   clock.update(() => 15)
-  deadline = clock.convert(guest, 100)
+  clock.set_timer(guest, edit timers[0], 100)
   clock.set_guest_counter(edit guest, edit timers, 0)
-  timers[0] = Timer { is_armed: true, deadline }
   expect clock.next_timer(timers) == pending(0, 347)
 }

@@ -76,7 +76,7 @@ fn World.take_step(edit self, step: Step) {
     }
     :set(slot, behind) => {
       asked = @model.ticks().sub_int(behind)
-      @timers[slot] = Timer { is_armed: true, deadline: @clock.convert(@guest, low_bits(asked)) }
+      @clock.set_timer(@guest, edit @timers[slot], low_bits(asked))
       @model.asked[slot] = asked
     }
     :disarm(slot) => {

@@ -380,7 +380,7 @@ proof fn only_one_is_nearest(clock: HostClock, guest: Guest, deadline: u64, ahea
 }
 
 // A call that a host makes on a guest with one timer. Any other may come between two of them.
-pub type Call = update(u64) | convert(u64) | store | pause | resume(u64) | set_counter(u64)
+pub type Call = update(u64) | set_timer(u64) | pause | resume(u64) | set_counter(u64)
 
 // Whether a timer is true to a guest that has `left` ticks to count until it reaches `deadline`.
 spec fn HostClock.is_true_to(self, guest: Guest, timer: Timer, deadline: u64, left: Int) -> Bool {
@@ -407,8 +407,8 @@ pub fn fires_on_time_after_any_calls(
   claim result
 
   var deadline = first_deadline
-  var asked = deadline, converted = clock.convert(guest, deadline)
-  var timers = [Timer { is_armed: true, deadline: converted }]
+  var timers = [Timer { is_armed: false, deadline: HostTime.from_ticks(0) }]
+  clock.set_timer(guest, edit timers[0], deadline)
   spec var left: Int = counter.nearest(deadline -% clock.guest_counter(guest))
 
   for call in calls {
@@ -424,26 +424,30 @@ pub fn fires_on_time_after_any_calls(
           spec left -= guest.ticks_at(clock.elapsed, clock.hz)
             - guest.ticks_at(was.elapsed, clock.hz)
         }
+
+        prove clock.is_true_to(guest, timers[0], deadline, left)
       }
-      :convert(value) => {
-        asked = value
-        converted = clock.convert(guest, asked)
-      }
-      :store => {
-        deadline = asked
-        timers[0] = Timer { is_armed: true, deadline: converted }
+      :set_timer(value) => {
+        deadline = value
+        clock.set_timer(guest, edit timers[0], deadline)
         spec left = counter.nearest(deadline -% clock.guest_counter(guest))
+        prove clock.is_true_to(guest, timers[0], deadline, left)
       }
-      :pause => clock.pause(edit guest, edit timers) catch _ {}
+      :pause => {
+        clock.pause(edit guest, edit timers) catch _ { continue }
+        prove clock.is_true_to(guest, timers[0], deadline, left)
+      }
       :resume(catch_up) => {
         clock.resume(edit guest, edit timers, catch_up) catch _ { continue }
         spec start = clock.elapsed - catch_up
         proof guest_time_only_rises(guest, clock.hz, start, clock.elapsed)
         spec left -= guest.ticks_at(clock.elapsed, clock.hz) - guest.ticks_at(start, clock.hz)
+        prove clock.is_true_to(guest, timers[0], deadline, left)
       }
       :set_counter(value) => {
         clock.set_guest_counter(edit guest, edit timers, value) catch _ { continue }
         spec left = if left > 0 { counter.nearest(deadline -% value) } else { left }
+        prove clock.is_true_to(guest, timers[0], deadline, left)
       }
     }
   }

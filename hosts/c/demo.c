@@ -57,8 +57,7 @@ static void begin_line(const Host *host, int64_t index) {
 
 static void set_timer(Host *host, int64_t index, uint64_t deadline) {
   guest_deadlines[index] = deadline;
-  host->timers[index].deadline = deadlines_HostClock_convert(&host->clock, &host->guests[index], deadline);
-  host->timers[index].is_armed = true;
+  deadlines_HostClock_set_timer(&host->clock, &host->guests[index], &host->timers[index], deadline);
 }
 
 // Stands in for injecting the interrupt, and for the guest's handler, which sets the timer again.

@@ -15,7 +15,8 @@
 // A release only defines these for a call that always returns, with no panic, heap or recursion.
 #if !defined deadlines_stet_finishes_HostClock_convert || !defined deadlines_stet_finishes_HostClock_next_timer || \
     !defined deadlines_stet_finishes_HostClock_guest_counter || !defined deadlines_stet_finishes_HostClock_now ||  \
-    !defined deadlines_stet_finishes_is_before || !defined deadlines_stet_finishes_HostClock_set_guest_counter
+    !defined deadlines_stet_finishes_is_before || !defined deadlines_stet_finishes_HostClock_set_guest_counter ||        \
+    !defined deadlines_stet_finishes_HostClock_set_timer
 #error "A call on the interrupt path may not finish."
 #endif
 
@@ -373,7 +374,9 @@ static Mover new_mover(const Host *host, uint64_t offset, uint64_t hz) {
 
 static deadlines_Timer set_ahead(const Host *host, Mover *guest, __int128 ahead) {
   guest->asked = guest->ticks + ahead;
-  return (deadlines_Timer){true, deadlines_HostClock_convert(&host->clock, &guest->handle, (uint64_t)guest->asked)};
+  deadlines_Timer timer = {0};
+  deadlines_HostClock_set_timer(&host->clock, &guest->handle, &timer, (uint64_t)guest->asked);
+  return timer;
 }
 
 static void pause_guest(const Host *host, Mover *guest, deadlines_Timer *timers, size_t count) {
@@ -692,9 +695,7 @@ static void test_setting_a_timer_while_another_cpu_pauses(void) {
   pthread_t other;
   CHECK(pthread_create(&other, NULL, keep_pausing, NULL) == 0);
   for (int i = 0; i < 1000000; i++) {
-    deadlines_HostTime deadline;
-    WITH_LOCK(deadline = deadlines_HostClock_convert(&race.host.clock, &race.guest.handle, 100));
-    WITH_LOCK(race.timer = (deadlines_Timer){true, deadline}; race.was_set = true);
+    WITH_LOCK(deadlines_HostClock_set_timer(&race.host.clock, &race.guest.handle, &race.timer, 100); race.was_set = true);
     WITH_LOCK(check_race());
   }
 
