@@ -52,3 +52,6 @@ dist/tests_oldest
 cc $flags hosts/c/demo.c dist/deadlines.o -o dist/demo
 dist/demo > dist/demo.txt
 diff hosts/c/demo.expected dist/demo.txt
+
+cc $flags hosts/c/demo_tests.c dist/deadlines.o -o dist/demo_tests
+dist/demo_tests > /dev/null

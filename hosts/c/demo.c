@@ -24,19 +24,22 @@ static const struct { const char *name; uint64_t hz, seconds_to_wrap, period; } 
 static uint64_t guest_deadlines[GUESTS];
 
 // Here each guest has one timer, at its own index.
-typedef struct {
+typedef struct Host {
   uint64_t hz, start;
   Cpu cpu;
   deadlines_HostClock clock;
   deadlines_Guest guests[GUESTS];
   deadlines_Timer timers[GUESTS];
+  void (*run_guest_handler)(struct Host *host, int64_t index);
   int firings;
 } Host;
+
+static void set_next_period(Host *host, int64_t index);
 
 static Host new_host(uint64_t hz, uint64_t start) {
   deadlines_HostClockOrBadFrequency made = deadlines_HostClock_new(hz, start);
   if (made.kind != deadlines_HostClockOrBadFrequency_ok) abort();
-  return (Host){.hz = hz, .start = start, .cpu = {start, start}, .clock = made.ok};
+  return (Host){.hz = hz, .start = start, .cpu = {start, start}, .clock = made.ok, .run_guest_handler = set_next_period};
 }
 
 static void read_clock(Host *host) {
@@ -60,12 +63,17 @@ static void set_timer(Host *host, int64_t index, uint64_t deadline) {
   deadlines_HostClock_set_timer(&host->clock, &host->guests[index], &host->timers[index], deadline);
 }
 
-// Stands in for injecting the interrupt, and for the guest's handler, which sets the timer again.
+// Stands in for a guest's handler.
+static void set_next_period(Host *host, int64_t index) {
+  set_timer(host, index, guest_deadlines[index] + settings[index].period);
+}
+
+// Stands in for injecting the interrupt.
 static void fire(Host *host, int64_t index) {
   begin_line(host, index);
   printf("asked for %016" PRIx64 ", sees %016" PRIx64 "\n", guest_deadlines[index], guest_counter(host, index));
   host->firings++;
-  set_timer(host, index, guest_deadlines[index] + settings[index].period);
+  host->run_guest_handler(host, index);
 }
 
 // Fires the timers that are due, and arms the real timer for the next.
@@ -150,8 +158,7 @@ static bool receive_guest(Host *host, int64_t index, const Message *message, uin
   return true;
 }
 
-int main(void) {
-  puts("The first host runs at 3 GHz.");
+static Host start_first_host(void) {
   Host first = new_host(3000000000, 0 - UINT64_C(6000000000));
   for (int i = 0; i < GUESTS; i++) {
     uint64_t start = 0 - settings[i].seconds_to_wrap * settings[i].hz;
@@ -161,6 +168,12 @@ int main(void) {
   }
 
   serve_timers(&first);
+  return first;
+}
+
+int main(void) {
+  puts("The first host runs at 3 GHz.");
+  Host first = start_first_host();
   run_for_firings(&first, 10);
   first.cpu.counter += first.hz / 4;
   Message message = send_guest(&first, ARM);
@@ -176,4 +189,5 @@ int main(void) {
   begin_line(&second, ARM);
   printf("sets its counter to %016" PRIx64 "\n", guest_counter(&second, ARM));
   run_for_firings(&second, 1);
+  return 0;
 }

@@ -3,14 +3,7 @@
 #include <stdio.h>
 #include <stdlib.h>
 #include "deadlines.h"
-
-#define CHECK(condition)                                                        \
-  do {                                                                          \
-    if (!(condition)) {                                                         \
-      fprintf(stderr, "%s:%d: failed: %s\n", __FILE__, __LINE__, #condition);   \
-      exit(1);                                                                  \
-    }                                                                           \
-  } while (0)
+#include "testing.h"
 
 // A release only defines these for a call that always returns, with no panic, heap or recursion.
 #if !defined deadlines_stet_finishes_HostClock_convert || !defined deadlines_stet_finishes_HostClock_next_timer || \
@@ -99,14 +92,6 @@ static deadlines_Timer arm(const Host *host, const Guest *guest, GuestTicks aske
 
 static deadlines_Next next_timer(const Host *host, const deadlines_Timer *timers, size_t count) {
   return deadlines_HostClock_next_timer(&host->clock, (deadlines_TimerSlice){timers, count});
-}
-
-static uint64_t random_below(uint64_t limit) {
-  static uint64_t state = 1;
-  state ^= state << 13;
-  state ^= state >> 7;
-  state ^= state << 17;
-  return state % limit;
 }
 
 static void test_order_across_a_wrap(void) {
