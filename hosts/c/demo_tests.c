@@ -55,7 +55,62 @@ static void test_a_guest_that_sets_its_counter_far_ahead(void) {
   CHECK(was_handled[ARM] && host.firings == 11);
 }
 
+static bool is_due(const Host *host, int64_t index) {
+  deadlines_TimerSlice one = {&host->timers[index], 1};
+  return deadlines_HostClock_next_timer(&host->clock, one).kind == deadlines_Next_due;
+}
+
+// A timer may only be left due if it has fired, and its guest has set it again.
+static void check_that_none_was_passed_over(const Host *host) {
+  for (int i = 0; i < GUESTS; i++) CHECK(was_handled[i] || !is_due(host, i));
+}
+
+// Gives a value at any distance from a guest's counter, on either side.
+static uint64_t random_value(const Host *host, int64_t index) {
+  uint64_t distance = random_below(UINT64_MAX >> random_below(64));
+  return guest_counter(host, index) + (random_below(2) ? distance : 0 - distance);
+}
+
+static void set_at_random(Host *host, int64_t index) {
+  check_that_none_was_passed_over(host);
+  note_handler(index);
+  set_timer(host, index, random_value(host, index));
+}
+
+// Whatever guests set their timers and counters to, each interrupt or trap fires every due timer
+// once, before any handler runs. The next interrupt comes at once if, and only if, one is left due.
+static void test_guests_that_set_anything(void) {
+  for (int run = 0; run < 1000; run++) {
+    Host host = new_host(1 + random_below(5000), random_below(UINT64_MAX));
+    host.run_guest_handler = set_at_random;
+    for (int i = 0; i < GUESTS; i++) {
+      host.guests[i] = new_guest(random_below(UINT64_MAX), 1 + random_below(5000));
+      set_timer(&host, i, random_value(&host, i));
+    }
+
+    for (int step = 0; step < 100; step++) {
+      int firings = host.firings;
+      begin_trap();
+      host.cpu.counter += random_below(100);
+      if (random_below(2)) {
+        int64_t index = random_below(GUESTS);
+        set_counter(&host, index, random_value(&host, index));
+      } else {
+        read_clock(&host);
+        serve_timers(&host);
+      }
+
+      check_that_none_was_passed_over(&host);
+      bool is_any_due = false;
+      for (int i = 0; i < GUESTS; i++) firings += was_handled[i], is_any_due |= is_due(&host, i);
+      CHECK(host.firings == firings);
+      CHECK(is_any_due ? host.cpu.compare == host.cpu.counter : deadlines_is_before(host.cpu.counter, host.cpu.compare));
+    }
+  }
+}
+
 int main(void) {
+  test_guests_that_set_anything();
   test_a_guest_that_keeps_setting_a_passed_deadline();
   test_a_guest_that_sets_its_counter_far_ahead();
   return 0;
