@@ -15,6 +15,7 @@
 9. Across any pauses, moves and settings of the counter, however they fall between a host's calls, no timer is lost, fires while its guest is paused, fires before the counter has reached its deadline, or is due later than the first host tick when it has.
 10. A pause, a resume or a setting of the counter that's refused changes nothing.
 11. Restoring refuses any saved number that's out of range, and whatever it accepts obeys every rule.
+12. On a host that does its duties, no guest can keep another's due timer from firing.
 
 ## Other rules
 - The host's time zero is when its counter last showed 0, as of the reading that the clock was made with. A host's CPUs share one clock.

@@ -42,6 +42,7 @@ The host has to:
 - not change a timer or a guest while a call is reading it, from another CPU or an interrupt. `set_timer` changes its timer, and `pause`, `resume` and `set_guest_counter` change both. A `HostTime` is three words, and one that's half written can be due early;
 - set timers with `set_timer`. If it stores what `convert` gave instead, it has to store all three words, before that guest is paused or resumed or its counter is set. The same goes for a copy of a timer. Otherwise the timer can be lost, or fire early or while its guest is paused;
 - disarm and fire a `due` timer before anything changes that timer or its guest, so under the same lock as `next_timer`;
+- fire every due timer before it lets any guest set one again. A timer that's then set for a passed deadline waits for the next interrupt, which the host asks for at once. Otherwise a guest that keeps setting a passed deadline is always next, and starves the rest;
 - check with `is_before` that the counter hasn't just passed a `pending` value, if its real timer only fires on equality;
 - expect early interrupts with nothing due, if its real timer compares without wrapping and a `pending` value is beyond the wrap;
 - use a running guest and its timers only with the clock that converted its deadlines or resumed it;
@@ -119,7 +120,8 @@ The proofs are about the Stet source, and assume that the host does its duties a
 ## What's only tested
 - The C interface and the machine code, against a model in C: at the limits of frequencies and distances, on random deadlines, moves and settings of the counter, on saved numbers at their limits, with a million timers, with four threads that share a clock and timers, pause their guests and set their counters, and with one that sets a timer while another pauses its guest. Each test runs both with and without the library's constructor, which only chooses faster code for newer processors.
 - That zeroed memory in C is the stopped clock or guest that the proofs are about.
-- The demo, and that the library links without an allocator, and on x86-64 uses no vector or float register.
+- The demo, including that it fires every due timer before any guest runs, whatever its guests set their timers and counters to.
+- That the library links without an allocator, and on x86-64 uses no vector or float register.
 
 ## What's checked at run time
 Restoring checks the saved numbers. A null `read_counter` traps, and so does a count of timers of 2^48 or more, or a clock, a guest and timers that overlap in `set_timer`, `pause`, `resume` or `set_guest_counter`. Nothing checks the host's other duties, so a clock or a guest that holds stray bytes can still give wrong times or crash.

@@ -281,7 +281,8 @@ pub data Alarm { index: Size, counter: u64 }
 pub type Next =
   // No timer is armed, apart from those of paused guests.
   | idle
-  // Fire the timer at this index, disarm it, and ask again.
+  // Fire the timer at this index, disarm it, and ask again. Let no guest set a timer until none is
+  // due, or one that keeps setting a passed deadline would always be next.
   | due(Size)
   // Arm the real timer with this counter value, which is 1 to 2^63 - 1 ticks after the last
   // reading.

@@ -73,22 +73,30 @@ static void fire(Host *host, int64_t index) {
   begin_line(host, index);
   printf("asked for %016" PRIx64 ", sees %016" PRIx64 "\n", guest_deadlines[index], guest_counter(host, index));
   host->firings++;
-  host->run_guest_handler(host, index);
 }
 
-// Fires the timers that are due, and arms the real timer for the next.
+// Fires the timers that are due, runs their guests, and arms the real timer for the next.
 static void serve_timers(Host *host) {
   deadlines_TimerSlice all = {host->timers, GUESTS};
   deadlines_Next next;
+  bool has_fired[GUESTS] = {0};
   while ((next = deadlines_HostClock_next_timer(&host->clock, all)).kind == deadlines_Next_due) {
     host->timers[next.due].is_armed = false;
     fire(host, next.due);
+    has_fired[next.due] = true;
   }
 
-  // Even with no timer in sight, the clock needs a reading before half the range has gone by.
-  uint64_t next_reading = deadlines_HostClock_now(&host->clock).counter + (UINT64_C(1) << 62);
+  // No guest runs until they've all fired. One that kept setting a passed deadline would always be next.
+  for (int i = 0; i < GUESTS; i++) {
+    if (has_fired[i]) host->run_guest_handler(host, i);
+  }
+
+  // A timer that's due again waits for the next interrupt, which comes at once. Even with no timer
+  // in sight, the clock needs a reading before half the range has gone by.
+  next = deadlines_HostClock_next_timer(&host->clock, all);
+  uint64_t now = deadlines_HostClock_now(&host->clock).counter, next_reading = now + (UINT64_C(1) << 62);
   bool is_soon = next.kind == deadlines_Next_pending && deadlines_is_before(next.pending.counter, next_reading);
-  host->cpu.compare = is_soon ? next.pending.counter : next_reading;
+  host->cpu.compare = next.kind == deadlines_Next_due ? now : is_soon ? next.pending.counter : next_reading;
 
   // This counter stands still during the handler, but a real one may have passed `compare` by now.
   // A timer that only fires on equality would miss that, so its host has to check here.
@@ -96,7 +104,9 @@ static void serve_timers(Host *host) {
 
 static void run_for_firings(Host *host, int count) {
   for (int end = host->firings + count; host->firings < end;) {
-    host->cpu.counter = host->cpu.compare;  // Sleep until the next interrupt.
+    // Sleep until the next interrupt. Even one that comes at once takes a tick.
+    host->cpu.counter++;
+    if (deadlines_is_before(host->cpu.counter, host->cpu.compare)) host->cpu.counter = host->cpu.compare;
     read_clock(host);
     serve_timers(host);
   }

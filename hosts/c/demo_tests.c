@@ -53,6 +53,13 @@ static void test_a_guest_that_sets_its_counter_far_ahead(void) {
   begin_trap();
   set_counter(&host, ARM, UINT64_C(1) << 62);
   CHECK(was_handled[ARM] && host.firings == 11);
+
+  // It now fires at every interrupt, but time still goes by, so another guest's timer does too.
+  uint64_t asked = guest_counter(&host, X86) + 1000;
+  set_timer(&host, X86, asked);
+  host.run_guest_handler = set_next_period;
+  run_for_firings(&host, 2000);
+  CHECK(guest_deadlines[X86] == asked + settings[X86].period);
 }
 
 static bool is_due(const Host *host, int64_t index) {
