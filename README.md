@@ -87,6 +87,7 @@ Deadlines and timers:
 - `set_timer` stores just that time, and arms the timer.
 - `next_timer` picks the earliest armed timer that isn't paused, however far apart the deadlines are. Of those on the same host tick, it picks the lowest index.
 - It never calls a timer due before its guest's counter has reached the deadline. Once it has, and unless the guest is paused, that timer or one that's no later is due.
+- A host that keeps disarming the `due` timer, and sets none meanwhile, comes to an end. It has then been given every timer that was due, and no other.
 - Of two deadlines of one running guest, the later never converts to an earlier time. That holds even at different readings, unless the guest was paused or its counter was set in between.
 
 Counters:

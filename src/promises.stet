@@ -459,3 +459,26 @@ pub fn fires_on_time_after_any_calls(
       and (next == :due(0)) == (not guest.is_paused() and left <= 0),
   )
 }
+
+// A host that lets no guest set a timer while it fires those that are due gets to the end of them.
+// It has then fired every one that was due, whatever the others were set for, and no other.
+pub fn fires_every_due_timer(clock: HostClock, edit timers: [Timer]) {
+  claim terminates
+  claim every index, was in old timers {
+    timers[index] == Timer { ..was, is_armed: was.is_armed and not clock.is_due(was) }
+  }
+
+  while clock.next_timer(timers) is :due(next) {
+    decreases timers.count(timer => timer.is_armed)
+    invariant every index, was in old timers {
+      timers[index] == was
+        or (clock.is_due(was) and timers[index] == Timer { ..was, is_armed: false })
+    }
+
+    timers[next].is_armed = false
+  }
+}
+
+spec fn HostClock.is_due(self, timer: Timer) -> Bool {
+  timer.is_live() and timer.deadline.ticks() <= @elapsed
+}
