@@ -345,6 +345,28 @@ test "the timers that a catch-up passes are due in order" {
   expect clock.next_timer(timers) == pending(2, 667)
 }
 
+test "a catch-up of 2^63 or more is refused, and changes nothing" {
+  var clock = HostClock.new(1000, 0), guest = Guest.new(0, 300)
+  var timers = [clock.timer(guest, 100)]
+  clock.update(() => 15)
+  clock.pause(edit guest, edit timers)
+  paused = (guest, timers)
+  expect clock.resume(edit guest, edit timers, each(top, half_range)) fails _
+  expect (guest, timers) == paused and clock.guest_counter(guest) == 4
+
+  clock.resume(edit guest, edit timers, 0)
+  expect clock.next_timer(timers) == pending(0, 334)
+  expect clock.resume(edit guest, edit timers, half_range) fails :not_paused
+}
+
+test "a catch-up of 2^63 - 1 is counted in full" {
+  var clock = HostClock.new(1000, 0), guest = Guest.new(0, 300), timers = List<Timer>()
+  clock.update(() => 15)
+  clock.pause(edit guest, edit timers)
+  clock.resume(edit guest, edit timers, half_range - 1)
+  expect clock.guest_counter(guest) == 2_767_011_611_056_432_746
+}
+
 test "a paused guest's timers can be set and disarmed, and another guest's are untouched" {
   var clock = HostClock.new(1000, 0), guest = Guest.new(0, 300)
   other = clock.timer(Guest.new(0, 1000), 600)
