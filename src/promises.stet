@@ -181,6 +181,29 @@ pub proof fn a_move_only_rounds_down(guest: Guest, from: HostClock, to: HostCloc
   claim phase * from.hz <= guest.phase_at(from.elapsed, from.hz) * to.hz < (phase + 1) * from.hz
 }
 
+// A host takes its catch-up from two wall clocks, which may disagree. If the guest is resumed, it
+// has counted just the time between their readings. It's left as it was if that's negative, and
+// only then.
+pub fn catches_up_by_the_time_between(
+  clock: HostClock,
+  edit guest: Guest,
+  edit timers: [Timer],
+  between: i128,
+) -> ProofOnly<Bool> {
+  require clock.hz > 0, guest.hz > 0, guest.is_paused(), -(1 << 63) <= between < 1 << 63
+
+  claim result
+
+  was = guest
+  clock.resume(edit guest, edit timers, u64.wrap(between)) catch _ {
+    return proof_only(between < 0 and guest == was and timers == old timers)
+  }
+
+  proof_only(
+    between >= 0 and shown(guest.ticks_at(clock.elapsed - between, clock.hz)) == was.offset
+  )
+}
+
 // A timer that's set stays so as time goes by, and comes nearer by just what its guest has counted.
 // With the claims of `convert`, `pause`, `resume` and `set_guest_counter`, this covers any run of
 // those calls.
