@@ -30,5 +30,5 @@
 - A disarmed timer keeps its deadline across a pause too, so the host may arm it again without setting it.
 - When a counter is set, each of its guest's deadlines that it hadn't reached, armed or not, keeps its value and is judged against the new one by the usual rule. So it's due at once unless it's then 1 to 2^63 ticks ahead, even if that's because the counter was set a long way back.
 - A deadline that it had reached stays reached. If the counter is set 1 to 2^63 ticks ahead, that deadline is so much more overdue, which keeps it before those that the counter has jumped over. Otherwise it keeps its time on the host.
-- If a pause, a resume or a setting of the counter has several faults, an all-zero clock is reported first, and then an all-zero guest.
+- If a pause, a resume or a setting of the counter has several faults, an all-zero clock is reported first, then an all-zero guest, and a catch-up that's too long last.
 - Only restoring checks for stray bytes.

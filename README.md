@@ -27,7 +27,7 @@ Each name begins with `deadlines_`, and dist/c/deadlines.h has the details.
 | `HostClock_convert(&clock, &guest, deadline)` | Only gives the `HostTime` of that deadline, which is good until the guest is next paused or resumed, or its counter is set. |
 | `HostClock_next_timer(&clock, timers)` | Finds the earliest armed timer, which is `due` now, `pending` at a counter value, or too `distant` for the real timer yet. It leaves out paused guests' timers, and with no other armed it gives `idle`. |
 | `HostClock_pause(&clock, &guest, timers)` | Stops a guest's counter and its timers. |
-| `HostClock_resume(&clock, &guest, timers, catch_up)` | Starts them again, on any clock, as if that had been done `catch_up` of its ticks ago. |
+| `HostClock_resume(&clock, &guest, timers, catch_up)` | Starts them again, on any clock, as if that had been done `catch_up` of its ticks ago. A catch-up is less than 2^63. |
 | `save_guest(&guest)`, `save_timer(&timer)` | Give a paused guest, and each of its timers, as plain numbers. |
 | `restore_guest(&saved)`, `restore_timer(&saved)` | Make them again, still paused, or say which number is out of range. |
 | `is_before(a, b)` | Orders two raw counter values across a wrap. |
@@ -64,7 +64,7 @@ It takes the guest's timers as `pause` does, so the host needn't set any of them
 
 While a guest is paused, set and disarm its timers as usual. A deadline from `convert` is then only for storing in a timer: its `lead` is `deadlines_paused_lead`, and its other fields count guest ticks and aren't a host time.
 
-On resuming, the counter goes on from where it stood, with the part of a tick that had passed. On a host of another frequency, that part is rounded down to a multiple of 1/(new host frequency). Each timer keeps the guest time that it stood for. Both calls refuse a `zeroed_clock` or a `zeroed_guest`, `pause` refuses a guest that's `already_paused`, and `resume` one that's `not_paused`. A refusal changes nothing.
+On resuming, the counter goes on from where it stood, with the part of a tick that had passed. On a host of another frequency, that part is rounded down to a multiple of 1/(new host frequency). Each timer keeps the guest time that it stood for. Both calls refuse a `zeroed_clock` or a `zeroed_guest`, `pause` refuses a guest that's `already_paused`, and `resume` one that's `not_paused`. Failing those, `resume` refuses a catch-up of 2^63 or more as `catch_up_too_long`, since that's what a negative one becomes in C. A refusal changes nothing.
 
 To move a paused guest, send one `SavedGuest` and a `SavedTimer` for each timer, in any encoding. Each number has 64 bits, and only `ahead_high` is signed.
 
@@ -97,7 +97,7 @@ Counters:
 
 Pausing, moving and setting a counter:
 - A paused guest's counter stands still, and none of its timers is the next timer.
-- A resumed guest's counter goes on from exactly where it stood, plus any catch-up. On a host of another frequency, the part of a tick that had passed is rounded down, as described above.
+- A resumed guest's counter goes on from exactly where it stood, plus any catch-up, and a negative catch-up is refused. On a host of another frequency, the part of a tick that had passed is rounded down, as described above.
 - After any number of pauses and moves, each timer is still due from the first host tick at which the running counter has reached its deadline. One that's more than 2^63 + 1 seconds overdue is taken to be just that old.
 - A counter that's set shows exactly that value, and keeps its frequency and the part of a tick that had passed. A running guest's counter then steps at the same host ticks as it would have, and a paused guest stays paused.
 - When a counter is set, a timer that was still waiting keeps its deadline, and is due once the counter has reached that from its new value.

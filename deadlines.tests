@@ -2,6 +2,7 @@ import big { Integer }
 
 const top: u64 = 0xffff_ffff_ffff_ffff
 const gigahertz: u64 = 1_000_000_000
+const longest_catch_up: u64 = (1 << 63) - 1
 
 test "a host's frequency is from 1 to 2^63 - 1" {
   expect HostClock.new(0, 0) fails :zero
@@ -299,8 +300,9 @@ test "a guest goes on from where it stood, with the part of a tick that had pass
 
 test "a zeroed guest can't be resumed" {
   var guest = zeroed_guest, timers = List<Timer>()
-  expect HostClock.new(1000, 0).resume(edit guest, edit timers, 0) fails :zeroed_guest
-  expect zeroed_clock.resume(edit guest, edit timers, 0) fails :zeroed_clock
+  catch_up = each(u64(0), top)
+  expect HostClock.new(1000, 0).resume(edit guest, edit timers, catch_up) fails :zeroed_guest
+  expect zeroed_clock.resume(edit guest, edit timers, catch_up) fails :zeroed_clock
   expect guest == zeroed_guest
 }
 
@@ -351,7 +353,7 @@ test "a catch-up of 2^63 or more is refused, and changes nothing" {
   clock.update(() => 15)
   clock.pause(edit guest, edit timers)
   paused = (guest, timers)
-  expect clock.resume(edit guest, edit timers, each(top, half_range)) fails _
+  expect clock.resume(edit guest, edit timers, each(top, half_range)) fails :catch_up_too_long
   expect (guest, timers) == paused and clock.guest_counter(guest) == 4
 
   clock.resume(edit guest, edit timers, 0)
@@ -363,7 +365,7 @@ test "a catch-up of 2^63 - 1 is counted in full" {
   var clock = HostClock.new(1000, 0), guest = Guest.new(0, 300), timers = List<Timer>()
   clock.update(() => 15)
   clock.pause(edit guest, edit timers)
-  clock.resume(edit guest, edit timers, half_range - 1)
+  clock.resume(edit guest, edit timers, longest_catch_up)
   expect clock.guest_counter(guest) == 2_767_011_611_056_432_746
 }
 
@@ -416,8 +418,8 @@ test "only timers that are more than 2^63 guest ticks overdue tie" {
   clock.update(() => 4)
   clock.update(() => half_range + 3)
   clock.pause(edit guest, edit timers)
-  HostClock.new(half_range - 1, 0).resume(edit guest, edit timers, top)
-  expect timers[0].deadline.ticks() == -i128(half_range) * (half_range - 1) - top
+  HostClock.new(half_range - 1, 0).resume(edit guest, edit timers, longest_catch_up)
+  expect timers[0].deadline.ticks() == -i128(half_range) * (half_range - 1) - longest_catch_up
   expect timers[1].deadline.ticks() == timers[0].deadline.ticks() - (half_range - 1)
   expect timers[2] == timers[1]
 }
@@ -430,7 +432,7 @@ test "a timer that was set with a zeroed clock still never fires after a move" {
   timers[1] = zeroed_clock.timer(guest, 0)
   expect clock.next_timer(timers) == :idle
   save_and_restore(edit guest, edit timers)
-  HostClock.new(1, 0).resume(edit guest, edit timers, top)
+  HostClock.new(1, 0).resume(edit guest, edit timers, longest_catch_up)
   expect timers.all(timer => timer.deadline == end_of_time)
 }
 

@@ -155,7 +155,7 @@ pub proof fn pausing_gains_and_loses_nothing(
   catch_up: u64,
   later: HostClock,
 ) {
-  require from.runs(guest), to.hz == from.hz, later.hz == from.hz
+  require from.runs(guest), to.hz == from.hz, later.hz == from.hz, catch_up < 1 << 63
 
   spec time_run = from.elapsed + catch_up + later.elapsed - to.elapsed
 
@@ -294,7 +294,7 @@ pub fn fires_on_time_after_a_move(
   require first.hz > 0, guest.hz > 0, not guest.is_paused()
   require from.hz == first.hz, from.elapsed >= first.elapsed
   require to.hz > 0, later.hz == to.hz, later.elapsed >= to.elapsed
-  require -(1 << 63) < ahead <= 1 << 63
+  require -(1 << 63) < ahead <= 1 << 63, catch_up < 1 << 63
 
   claim succeeds and result
 

@@ -149,19 +149,18 @@ static Message send_guest(Host *host, int64_t index) {
   return (Message){guest.ok, timer.ok};
 }
 
-// Returns false, and changes nothing, if a number in the message is out of range.
+// Returns false, and changes nothing, if the catch-up or a number in the message is out of range.
 static bool receive_guest(Host *host, int64_t index, const Message *message, uint64_t catch_up) {
   deadlines_GuestOrBadSave guest = deadlines_restore_guest(&message->guest);
   deadlines_TimerOrBadSave timer = deadlines_restore_timer(&message->timer);
   if (guest.kind != deadlines_GuestOrBadSave_ok || timer.kind != deadlines_TimerOrBadSave_ok) return false;
-  host->guests[index] = guest.ok;
-  host->timers[index] = timer.ok;
 
   read_clock(host);
-  deadlines_MutableTimerSlice its_timers = {&host->timers[index], 1};
-  deadlines_NothingOrRefusal resumed =
-      deadlines_HostClock_resume(&host->clock, &host->guests[index], its_timers, catch_up);
-  if (resumed.kind != deadlines_NothingOrRefusal_ok) abort();
+  deadlines_MutableTimerSlice its_timers = {&timer.ok, 1};
+  deadlines_NothingOrRefusal resumed = deadlines_HostClock_resume(&host->clock, &guest.ok, its_timers, catch_up);
+  if (resumed.kind != deadlines_NothingOrRefusal_ok) return false;
+  host->guests[index] = guest.ok;
+  host->timers[index] = timer.ok;
   begin_line(host, index);
   printf("resumes at %016" PRIx64 "\n", guest_counter(host, index));
   serve_timers(host);

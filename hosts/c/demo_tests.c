@@ -116,9 +116,19 @@ static void test_guests_that_set_anything(void) {
   }
 }
 
+static void test_a_negative_catch_up(void) {
+  Host first = start_first_host(), second = new_host(25000000, 0);
+  Message message = send_guest(&first, ARM);
+  CHECK(!receive_guest(&second, ARM, &message, -1));
+  CHECK(guest_counter(&second, ARM) == 0 && !second.timers[ARM].is_armed);
+  CHECK(receive_guest(&second, ARM, &message, 0));
+  CHECK(guest_counter(&second, ARM) == message.guest.counter && second.firings == 0);
+}
+
 int main(void) {
   test_guests_that_set_anything();
   test_a_guest_that_keeps_setting_a_passed_deadline();
   test_a_guest_that_sets_its_counter_far_ahead();
+  test_a_negative_catch_up();
   return 0;
 }

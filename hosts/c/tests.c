@@ -493,6 +493,12 @@ static void test_random_counter_values(void) {
     CHECK(result.kind == deadlines_##Result##_failed && result.failed == deadlines_##reason); \
   } while (0)
 
+// A host may have logged or stored these numbers.
+_Static_assert(deadlines_Refusal_zeroed_clock == 0 && deadlines_Refusal_zeroed_guest == 1 &&
+                   deadlines_Refusal_already_paused == 2 && deadlines_Refusal_not_paused == 3 &&
+                   deadlines_Refusal_catch_up_too_long == 4,
+               "A reason for a refusal has changed its number.");
+
 static void test_refusals(void) {
   static deadlines_HostClock zeroed_clock;
   static deadlines_Guest zeroed_guest;
@@ -516,6 +522,7 @@ static void test_refusals(void) {
   CHECK_FAILS(NothingOrRefusal, HostClock_pause(&host.clock, &guest.handle, all), Refusal_already_paused);
   CHECK_FAILS(NothingOrRefusal, HostClock_resume(&zeroed_clock, &guest.handle, all, 0), Refusal_zeroed_clock);
   CHECK_FAILS(NothingOrRefusal, HostClock_resume(&host.clock, &zeroed_guest, all, 0), Refusal_zeroed_guest);
+  CHECK_FAILS(NothingOrRefusal, HostClock_resume(&host.clock, &guest.handle, all, -1), Refusal_catch_up_too_long);
   check_mover(&host, &guest, &timer);
 
   // A guest needn't have any timers.
@@ -548,6 +555,12 @@ static void test_untrusted_numbers(void) {
     Host host = new_host(n[7], UINT64_MAX);
     Mover mover = {guest.ok, .is_paused = true, .hz = n[1], .ticks = n[0], .phase = n[2], .host_hz = n[3]};
     CHECK(next_timer(&host, &timer.ok, 1).kind == deadlines_Next_idle);
+    if (n[8] >= HALF_RANGE) {
+      deadlines_MutableTimerSlice all = {&timer.ok, 1};
+      CHECK_FAILS(NothingOrRefusal, HostClock_resume(&host.clock, &mover.handle, all, n[8]), Refusal_catch_up_too_long);
+      n[8] = 0;
+    }
+
     resume_guest(&host, &mover, &timer.ok, 1, n[8]);
     CHECK(deadlines_HostClock_guest_counter(&host.clock, &mover.handle) == (uint64_t)mover.ticks);
     bool has_reached = !is_never && ahead <= (__int128)(mover.ticks - n[0]);
