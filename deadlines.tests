@@ -484,6 +484,17 @@ test "only what's paused or disarmed can be saved" {
     == SavedTimer { is_armed: 0, ahead_high: 0, ahead_low: 0 }
 }
 
+test "a disarmed timer that was left out of the pause isn't saved, unless it's all zeros" {
+  var clock = HostClock.new(1000, 0), guest = Guest.new(0, 300)
+  disarmed = Timer { ..clock.timer(guest, 100), is_armed: false }
+  var timers = [disarmed, disarmed, unused_timer]
+  clock.update(() => 15)
+  clock.pause(edit guest, edit timers[..1])
+  expect save_timer(timers[0]) == SavedTimer { is_armed: 0, ahead_high: 0, ahead_low: 96 }
+  expect save_timer(timers[1]) fails :not_paused
+  expect save_timer(timers[2]) == SavedTimer { is_armed: 0, ahead_high: 0, ahead_low: 0 }
+}
+
 test "a guest's saved numbers are refused if they're out of range" {
   saved = SavedGuest { counter: 4, hz: 300, phase: 500, host_hz: 1000 }
   bad_hz = each(u64(0), half_range, top)
