@@ -77,7 +77,7 @@ To move a paused guest, send one `SavedGuest` and a `SavedTimer` for each timer,
 | `SavedTimer.is_armed` | Whether the timer is armed | 0 or 1 | `bad_is_armed` |
 | `SavedTimer.ahead_high` and `ahead_low` | Its deadline is `ahead_high * 2^64 + ahead_low` guest ticks ahead of the counter, so it's due if that's 0 or less | At most 2^63, or 2^127 - 1 for a timer that was set with a zeroed clock or guest and never fires | `too_far_ahead` |
 
-Saving refuses a zeroed or running guest, and an armed timer that isn't paused. Restoring can't notice damage that leaves every number in range.
+Saving refuses a zeroed or running guest, and a timer that isn't paused, armed or not. But a timer that's all zeros is saved as three zeros. Restoring can't notice damage that leaves every number in range.
 
 ## What's proved
 These hold for every counter value, offset and pair of supported frequencies.
@@ -102,7 +102,7 @@ Pausing, moving and setting a counter:
 - A counter that's set shows exactly that value, and keeps its frequency and the part of a tick that had passed. A running guest's counter then steps at the same host ticks as it would have, and a paused guest stays paused.
 - When a counter is set, a timer that was still waiting keeps its deadline, and is due once the counter has reached that from its new value.
 - A timer that's set by `set_timer` is never lost or early, and never due while its guest is paused, however readings, pauses, resumes and settings of the counter fall between the host's calls.
-- Saving and restoring gives back the same paused guest and paused timers. Restoring refuses just the numbers that are out of range, and these rules cover whatever it accepts.
+- Saving and restoring gives back the same paused guest and paused timers. Saving refuses any other timer, unless it's all zeros. Restoring refuses just the numbers that are out of range, and these rules cover whatever it accepts.
 - None of these calls arms or disarms a timer.
 - `pause`, `resume` and `set_guest_counter` are refused in just the cases given in their sections, and then change nothing.
 

@@ -474,14 +474,14 @@ test "a timer that's overdue by more than half the range is still due after a mo
   expect clock.next_timer(timers) == :due(0)
 }
 
-test "only what's paused or disarmed can be saved" {
+test "only what's paused can be saved" {
   guest = Guest.new(0, 300)
   timer = HostClock.new(1000, 0).timer(guest, 10)
   expect save_guest(zeroed_guest) fails :zeroed_guest
   expect save_guest(guest) fails :not_paused
   expect save_timer(timer) fails :not_paused
-  expect save_timer(Timer { ..timer, is_armed: false })
-    == SavedTimer { is_armed: 0, ahead_high: 0, ahead_low: 0 }
+  expect save_timer(Timer { ..timer, is_armed: false }) fails :not_paused
+  expect save_timer(Timer { ..unused_timer, is_armed: true }) fails :not_paused
 }
 
 test "a disarmed timer that was left out of the pause isn't saved, unless it's all zeros" {

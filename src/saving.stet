@@ -85,22 +85,27 @@ export fn restore_guest(saved: SavedGuest) -> Guest fails BadSave {
   Guest { offset: saved.counter, hz, phase: saved.phase, paused_on_hz }
 }
 
-// Returns the numbers of one of a paused guest's timers. It refuses an armed timer that wasn't
-// paused with its guest.
+// Returns the numbers of one of a paused guest's timers. It refuses one that wasn't paused with
+// its guest, armed or not, unless it's all zeros.
 export fn save_timer(timer: Timer) -> SavedTimer fails Refusal {
   claim never allocates
   claim never frees
-  claim if timer.is_live() { fails :not_paused } else { succeeds }
+
+  claim if timer.deadline.is_paused() {
+    succeeds
+  } else if timer.is_armed or timer.deadline.ticks() != 0 or timer.deadline.lead != 0 {
+    fails :not_paused
+  } else {
+    succeeds and result.ahead_high == 0 and result.ahead_low == 0
+  }
+
   claim if succeeds {
     result.is_armed == if timer.is_armed { 1 } else { 0 }
   }
 
-  if not timer.deadline.is_paused() {
-    if timer.is_armed { fail :not_paused }
-
-    // The host may have disarmed it by zeroing it.
-    return SavedTimer { is_armed: 0, ahead_high: 0, ahead_low: 0 }
-  }
+  // The host may have disarmed it by zeroing it.
+  is_zeroed = timer == Timer { is_armed: false, deadline: HostTime.from_ticks(0) }
+  if not timer.deadline.is_paused() and not is_zeroed { fail :not_paused }
 
   SavedTimer {
     is_armed: if timer.is_armed { 1 } else { 0 },

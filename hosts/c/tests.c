@@ -515,6 +515,10 @@ static void test_refusals(void) {
   CHECK(deadlines_HostClock_guest_counter(&host.clock, &zeroed_guest) == 0);
   CHECK_FAILS(SavedGuestOrRefusal, save_guest(&guest.handle), Refusal_not_paused);
   CHECK_FAILS(SavedTimerOrRefusal, save_timer(&timer), Refusal_not_paused);
+  CHECK_FAILS(SavedTimerOrRefusal, save_timer(&(deadlines_Timer){.deadline = timer.deadline}), Refusal_not_paused);
+  deadlines_SavedTimerOrRefusal zeros = deadlines_save_timer(&(deadlines_Timer){0});
+  CHECK(zeros.kind == deadlines_SavedTimerOrRefusal_ok);
+  CHECK(zeros.ok.is_armed == 0 && zeros.ok.ahead_high == 0 && zeros.ok.ahead_low == 0);
   check_mover(&host, &guest, &timer);
 
   pause_guest(&host, &guest, &timer, 1);
