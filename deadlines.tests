@@ -641,6 +641,41 @@ test "a deadline that was reached keeps its time on the host, unless the counter
   expect clock.next_timer(timers) == :due(0)
 }
 
+test "a reached deadline is judged again when the counter is set, unless its timer is armed" {
+  (is_armed, value, expected) = each(
+    (false, u64(0), pending(0, 834)),
+    (false, u64(120), Next.due(0)),
+    (true, u64(0), Next.due(0)),
+  )
+
+  var clock = HostClock.new(1000, 0), guest = Guest.new(0, 300)
+  var timers = [clock.timer(guest, 100)]
+  clock.update(() => 500)
+  timers[0].is_armed = is_armed
+  clock.set_either_way(edit guest, edit timers, value)
+  timers[0].is_armed = true
+  expect clock.next_timer(timers) == expected
+}
+
+test "a disarmed timer is saved with its deadline after a paused counter is set back" {
+  var clock = HostClock.new(1000, 0), guest = Guest.new(0, 300)
+  var timers = [clock.timer(guest, 100)]
+  clock.update(() => 500)
+  timers[0].is_armed = false
+  clock.pause(edit guest, edit timers)
+  clock.set_guest_counter(edit guest, edit timers, 0)
+  expect save_timer(timers[0]) == SavedTimer { is_armed: 0, ahead_high: 0, ahead_low: 100 }
+}
+
+test "a slow guest's disarmed timer keeps a deadline that's over half the range behind" {
+  var clock = HostClock.new(1, 0), guest = Guest.new(0, 1)
+  var timers = [Timer { ..clock.timer(guest, half_range + 1), is_armed: false }]
+  clock.update(() => 10)
+  clock.set_either_way(edit guest, edit timers, half_range)
+  timers[0].is_armed = true
+  expect clock.next_timer(timers) == pending(0, 11)
+}
+
 test "the timers that a counter is set past are due in order, after those that already were" {
   var clock = HostClock.new(1000, 15), guest = Guest.new(0, 300)
   var timers = [u64(10), 6, 3].map(deadline => clock.timer(guest, deadline))
