@@ -514,3 +514,33 @@ pub fn fires_every_due_timer(clock: HostClock, edit timers: [Timer]) {
 spec fn HostClock.is_due(self, timer: Timer) -> Bool {
   timer.is_live() and timer.deadline.ticks() <= @elapsed
 }
+
+// A guest sets a timer, runs on for up to 2^63 seconds, and may be paused. It disarms the timer,
+// sets its counter, and arms the timer again. Whether or not the deadline had been reached, the
+// timer is then true to it, just as if it had been set afterwards.
+pub fn disarmed_keeps_its_deadline(
+  first: HostClock,
+  clock: HostClock,
+  edit guest: Guest,
+  deadline: u64,
+  is_pausing: Bool,
+  value: u64,
+) -> ProofOnly<Bool> {
+  require first.hz > 0, guest.hz > 0, not guest.is_paused()
+  require clock.hz == first.hz, 0 <= clock.elapsed - first.elapsed <= (1 << 63) * i128(clock.hz)
+
+  claim succeeds and result
+
+  var timers = [Timer { is_armed: true, deadline: first.convert(guest, deadline) }]
+  proof set_for_what_was_asked(first, clock, guest, deadline)
+  proof runs_on(guest, clock.hz, first.elapsed, clock.elapsed)
+  spec was_left = clock.ticks_left(guest, timers[0].deadline)
+  prove was_left >= -(1 << 64) * guest.hz
+  prove shown(clock.guest_counter(guest) + was_left) == deadline
+
+  if is_pausing { clock.pause(edit guest, edit timers) }
+  timers[0].is_armed = false
+  clock.set_guest_counter(edit guest, edit timers, value)
+  timers[0].is_armed = true
+  proof_only(clock.is_true_to(guest, timers[0], deadline, counter.nearest(deadline -% value)))
+}
