@@ -1,7 +1,7 @@
 # Notes
 
 ## Open questions
-- Should setting a counter back take back a deadline that it had already reached? Today it doesn't, since a timer stays due and no interrupt is lost. So that timer can fire while the counter shows less than its deadline, and so can a disarmed one that the host arms again without setting it. If it should wait for the counter to get there again, "a timer stays due" needs an exception.
+None.
 
 ## Rules that must always hold
 1. A guest's timer never fires before its counter has reached the deadline.
@@ -26,9 +26,9 @@
 - So the rule that deadlines keep their order covers those within half the range of the guest's counter. All ones is an ordinary deadline, and doesn't mean "never".
 - Of timers with the same host deadline, the one with the lowest index is next.
 - A timer stays due until the host disarms it or sets it again, except while its guest is paused.
-- A timer that was due at a pause, or that a catch-up passes, is due at once on resuming. It's ordered as though the guest had been running all along. Those more than 2^63 guest ticks overdue may tie.
+- A timer that was due at a pause, or that a catch-up passes, is due at once on resuming. It's ordered as though the guest had been running all along. Those 2^64 seconds overdue or more may tie.
 - A disarmed timer keeps its deadline across a pause too, so the host may arm it again without setting it.
-- When a counter is set, each of its guest's deadlines that it hadn't reached, armed or not, keeps its value and is judged against the new one by the usual rule. So it's due at once unless it's then 1 to 2^63 ticks ahead, even if that's because the counter was set a long way back.
-- A deadline that it had reached stays reached. If the counter is set 1 to 2^63 ticks ahead, that deadline is so much more overdue, which keeps it before those that the counter has jumped over. Otherwise it keeps its time on the host.
+- When a counter is set, each of its guest's deadlines that it hadn't reached, or whose timer is disarmed, keeps its value and is judged against the new one by the usual rule. So it's due at once unless it's then 1 to 2^63 ticks ahead, even if that's because the counter was set a long way back.
+- An armed timer's deadline that it had reached stays reached. If the counter is set 1 to 2^63 ticks ahead, that deadline is so much more overdue, which keeps it before those that the counter has jumped over. Otherwise it keeps its time on the host.
 - If a pause, a resume or a setting of the counter has several faults, an all-zero clock is reported first, then an all-zero guest, and a catch-up that's too long last.
 - Only restoring checks for stray bytes.

@@ -48,6 +48,7 @@ The host has to:
 - use a running guest and its timers only with the clock that converted its deadlines or resumed it;
 - give `pause`, `resume` and `set_guest_counter` all of that guest's timers and no other's, and then call `next_timer` to arm its real timer again;
 - set a guest's timers again after making the guest anew with another offset or frequency;
+- set a timer again before re-arming it, if it was armed and its deadline had been reached when its guest's counter was set;
 - disarm the timer instead of setting it for a deadline of all ones, if its guests mean "never" by that. It's an ordinary deadline here, which has already passed while the guest's counter is low.
 
 On one x86-64 machine, a conversion took 23 ns. `next_timer` looks at every timer, and took 1.6 ns for each of 10,000, or 3.8 ns for each of a million. Pausing or resuming took about 30 ns for each timer. Setting a counter took about 130 ns with one timer, and 50 ns for each of many. The header asks for 72 KB of stack, but nearly all of that is margin. If an interrupt's stack is smaller, start from `deadlines_stet_own_stack`, which is 416 bytes on x86-64 (320 without `set_guest_counter`, and 144 without `pause` and `resume` too), and add what your `read_counter` and the header's inline functions take.
@@ -56,8 +57,10 @@ On one x86-64 machine, a conversion took 23 ns. `next_timer` looks at every time
 `set_guest_counter` handles a guest's write to its own counter, with any 64-bit value. The counter shows it as of the last reading, and steps at the same host ticks as it would have. A paused guest stays paused, and is saved and resumed with the new value. The call refuses a `zeroed_clock` or a `zeroed_guest`, and then changes nothing.
 
 It takes the guest's timers as `pause` does, so the host needn't set any of them again:
-- A timer that's still waiting keeps its deadline, which is judged against the new value as `convert` would judge it. So it's due at once if the counter is set past it. If the counter is set back it waits longer, unless that leaves it more than 2^63 ticks ahead, and then it's due at once too.
-- A timer whose deadline had been reached stays due, even if the counter is set back before it. To have it wait for that value again, set it again.
+- A timer that's still waiting keeps its deadline, and so does a disarmed one, reached or not. That deadline is judged against the new value as `convert` would judge it. So it's due at once if the counter is set past it. If the counter is set back it waits longer, unless that leaves it more than 2^63 ticks ahead, and then it's due at once too.
+- An armed timer whose deadline had been reached stays due, even if its guest is paused or the counter is set back before it. It may then no longer hold that deadline's value, so set it again before re-arming it.
+
+A disarmed timer keeps its value until it's 2^64 seconds overdue, which takes at least 2^63 seconds of the guest's time.
 
 ## Pausing and moving a guest
 `pause` and `resume` take the guest's timers as one slice, which may be part of the array that `next_timer` reads. If they aren't side by side, copy them out for the call and back afterwards, all under one lock.
@@ -98,9 +101,9 @@ Counters:
 Pausing, moving and setting a counter:
 - A paused guest's counter stands still, and none of its timers is the next timer.
 - A resumed guest's counter goes on from exactly where it stood, plus any catch-up, and a negative catch-up is refused. On a host of another frequency, the part of a tick that had passed is rounded down, as described above.
-- After any number of pauses and moves, each timer is still due from the first host tick at which the running counter has reached its deadline. One that's more than 2^63 + 1 seconds overdue is taken to be just that old.
+- After any number of pauses and moves, each timer is still due from the first host tick at which the running counter has reached its deadline. One that's more than 2^64 seconds overdue is taken to be just that old.
 - A counter that's set shows exactly that value, and keeps its frequency and the part of a tick that had passed. A running guest's counter then steps at the same host ticks as it would have, and a paused guest stays paused.
-- When a counter is set, a timer that was still waiting keeps its deadline, and is due once the counter has reached that from its new value.
+- When a counter is set, a timer that was still waiting keeps its deadline, and is due once the counter has reached that from its new value. So does a disarmed one that's then armed again, reached or not, unless it was more than 2^64 seconds overdue.
 - A timer that's set by `set_timer` is never lost or early, and never due while its guest is paused, however readings, pauses, resumes and settings of the counter fall between the host's calls.
 - Saving and restoring gives back the same paused guest and paused timers. Saving refuses any other timer, unless it's all zeros. Restoring refuses just the numbers that are out of range, and these rules cover whatever it accepts.
 - None of these calls arms or disarms a timer.
@@ -111,8 +114,8 @@ Any input:
 - A timer that was set with a zeroed clock or guest is never due, even after a move or a setting of the counter.
 
 Two things limit what "reached" and "later" mean in these rules:
-- A deadline means the nearest time when the counter shows that value. So one that's more than 2^63 ticks ahead counts as passed, and one that's 2^63 or more behind counts as still to come. A waiting deadline is judged again when the counter is set, so setting it back can make a very distant timer due at once.
-- A deadline that has been reached stays reached. So after a counter is set back, a timer can be due while the counter shows less than its deadline.
+- A deadline means the nearest time when the counter shows that value. So one that's more than 2^63 ticks ahead counts as passed, and one that's 2^63 or more behind counts as still to come. A waiting or disarmed timer's deadline is judged again when the counter is set, so setting it back can make a very distant timer due at once.
+- An armed timer's deadline that has been reached stays reached. So after a counter is set back, that timer can be due while the counter shows less than its deadline.
 
 The claims are on the functions that C calls, and those about several calls are in [src/promises.stet](src/promises.stet). The compiler also checks that converting a deadline, setting a timer, reading or setting a guest's counter, checking a reading, choosing a timer, pausing, resuming, saving and restoring never allocate or free.
 

@@ -412,14 +412,14 @@ test "a fast guest's timer keeps its order with another's, though its counter ha
   expect clock.next_timer(timers) == :due(1)
 }
 
-test "only timers that are more than 2^63 guest ticks overdue tie" {
+test "only timers that are 2^64 seconds overdue or more tie" {
   var clock = HostClock.new(1, 0), guest = Guest.new(0, 1)
   var timers = [u64(3), 2, 1].map(deadline => clock.timer(guest, deadline))
   clock.update(() => 4)
-  clock.update(() => half_range + 3)
+  for reading in [half_range + 3, 1, 2] { clock.update(() => reading) }
   clock.pause(edit guest, edit timers)
   HostClock.new(half_range - 1, 0).resume(edit guest, edit timers, longest_catch_up)
-  expect timers[0].deadline.ticks() == -i128(half_range) * (half_range - 1) - longest_catch_up
+  expect timers[0].deadline.ticks() == (1 - range) * (half_range - 1) - longest_catch_up
   expect timers[1].deadline.ticks() == timers[0].deadline.ticks() - (half_range - 1)
   expect timers[2] == timers[1]
 }
@@ -632,9 +632,9 @@ test "a deadline that's left more than half the range ahead of the counter has p
   expect clock.next_timer(timers) == :due(0)
 }
 
-test "a deadline that was reached keeps its time on the host, unless the counter is set ahead" {
+test "a due timer keeps its time on the host, unless the counter is set ahead" {
   var clock = HostClock.new(1000, 500), guest = Guest.new(0, 300)
-  was = [clock.timer(guest, 150), Timer { ..clock.timer(guest, 100), is_armed: false }]
+  was = [clock.timer(guest, 100), clock.timer(guest, 150)]
   var timers = copy was
   clock.set_either_way(edit guest, edit timers, each(u64(150), 120, 0, half_range + 151))
   expect timers == was

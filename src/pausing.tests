@@ -81,9 +81,9 @@ fn Model.set_counter(edit self, behind: Int) {
 }
 
 // How many host ticks it is until the first at which the guest has reached this time.
-fn Model.wait_for(self, asked: Integer) -> i128 {
+fn Model.wait_for(self, asked: Integer) -> Integer {
   gone_by = @parts.sub(asked.mul(whole(@parts_per_tick)))
-  floor_ratio(gone_by, @guest_hz).neg().to_i128() else panic("it's within 2^63 guest ticks or so")
+  floor_ratio(gone_by, @guest_hz).neg()
 }
 
 type World { clock: HostClock, guest: Guest, timers: List<Timer>, model: Model }
@@ -150,14 +150,8 @@ fn World.check(self) {
     next = @clock.next_timer([Timer { ..timer, is_armed: @model.asked[slot] is not none }])
     if not @model.is_paused and @model.asked[slot] is some(asked) {
       expect (next == :due(0)) == (asked.compare(@model.ticks()) <= 0)
-
-      wait = timer.deadline.ticks() - @clock.elapsed
-      may_tie_before = @model.ticks().sub(whole(half_range))
-      if asked.compare(may_tie_before) >= 0 {
-        expect wait == @model.wait_for(asked)
-      } else {
-        expect wait <= @model.wait_for(may_tie_before.sub_int(1))
-      }
+      wait = whole(timer.deadline.ticks()).sub(whole(@clock.elapsed))
+      expect wait.compare(@model.wait_for(asked)) == 0
     } else {
       expect next == :idle
     }

@@ -378,7 +378,7 @@ pub fn fires_on_time_after_a_setting(
   clock.set_guest_counter(edit guest, edit timers, value)
 
   spec left = clock.ticks_left(guest, timers[0].deadline)
-  prove is_left_after(was_left, jump, guest.hz, left)
+  prove is_left_after(true, was_left, jump, guest.hz, left)
   proof only_one_is_nearest(clock, guest, deadline, left)
   prove if was_left > 0 { shown(value + left) == deadline } else { left <= 0 }
 
@@ -533,14 +533,37 @@ pub fn disarmed_keeps_its_deadline(
 
   var timers = [Timer { is_armed: true, deadline: first.convert(guest, deadline) }]
   proof set_for_what_was_asked(first, clock, guest, deadline)
-  proof runs_on(guest, clock.hz, first.elapsed, clock.elapsed)
+  proof guest_time_only_rises(guest, clock.hz, clock.elapsed, first.elapsed + (1 << 63) * clock.hz)
+  proof counts_whole_seconds(guest, clock.hz, first.elapsed, 1 << 63)
   spec was_left = clock.ticks_left(guest, timers[0].deadline)
   prove was_left >= -(1 << 64) * guest.hz
   prove shown(clock.guest_counter(guest) + was_left) == deadline
 
   if is_pausing { clock.pause(edit guest, edit timers) }
+  prove clock.is_set(guest, timers[0].deadline)
+  prove clock.ticks_left(guest, timers[0].deadline) == was_left
+  prove shown(clock.guest_counter(guest) + was_left) == deadline
+  spec jump = value -% clock.guest_counter(guest)
   timers[0].is_armed = false
   clock.set_guest_counter(edit guest, edit timers, value)
+  spec left = clock.ticks_left(guest, timers[0].deadline)
+  prove is_left_after(false, was_left, jump, guest.hz, left)
+  prove shown(value + left) == deadline
+  prove left == counter.nearest(deadline -% value)
   timers[0].is_armed = true
   proof_only(clock.is_true_to(guest, timers[0], deadline, counter.nearest(deadline -% value)))
+}
+
+proof fn counts_whole_seconds(guest: Guest, host_hz: Hertz, start: Int, seconds: Int) {
+  spec end = start + seconds * host_hz
+  spec ticks = guest.ticks_at(start, host_hz) + seconds * guest.hz
+
+  claim guest.ticks_at(end, host_hz) == ticks
+
+  divides_as(
+    end * guest.hz + guest.phase,
+    host_hz,
+    ticks - guest.offset,
+    guest.phase_at(start, host_hz),
+  )
 }

@@ -399,8 +399,8 @@ static void save_and_restore(Mover *guest, deadlines_Timer *timers, size_t count
 
 static bool is_due(const Mover *guest) { return !guest->is_paused && (__int128)(guest->asked - guest->ticks) <= 0; }
 
-// Sets the counter to `value`. A deadline that it had reached never gets later, and any other is
-// the nearest time when the counter shows it.
+// Sets the counter to `value`. An armed timer's deadline that it had reached never gets later, and
+// any other is the nearest time when the counter shows it.
 static void set_counter(const Host *host, Mover *guest, deadlines_Timer *timers, size_t count, uint64_t value) {
   deadlines_MutableTimerSlice all = {timers, count};
   deadlines_NothingOrRefusal set = deadlines_HostClock_set_guest_counter(&host->clock, &guest->handle, all, value);
@@ -409,7 +409,7 @@ static void set_counter(const Host *host, Mover *guest, deadlines_Timer *timers,
   bool had_reached = (__int128)(guest->asked - guest->ticks) <= 0;
   int64_t behind = (int64_t)((uint64_t)guest->ticks - value);
   guest->ticks -= behind;
-  if (!had_reached) {
+  if (!had_reached || (count > 0 && !timers->is_armed)) {
     guest->asked = guest->ticks - (int64_t)(value - (uint64_t)guest->asked);
   } else if (behind > 0) {
     guest->asked -= behind;
@@ -484,6 +484,26 @@ static void test_random_counter_values(void) {
       resume_guest(&host, &guest, &timer, 1, random_below(2) * edgy_size());
       check_mover(&host, &guest, &timer);
     }
+  }
+}
+
+static void test_arming_again_after_the_counter_is_set(void) {
+  for (int i = 0; i < 100000; i++) {
+    Host host = new_host(edgy_size(), random_below(UINT64_MAX));
+    Mover guest = new_mover(&host, random_below(UINT64_MAX), edgy_size());
+    deadlines_Timer timer = set_ahead(&host, &guest, random_below(2) ? (__int128)edgy_size() : -(__int128)edgy_size());
+    uint64_t deadline = guest.asked, ticks = edgy_size();
+    move_to(&host, host.ticks + ticks);
+    run_for(&guest, ticks);
+    guest.asked = deadline;  // Only its value matters now, which `run_for` may not have kept.
+
+    bool is_pausing = random_below(2);
+    if (is_pausing) pause_guest(&host, &guest, &timer, 1);
+    timer.is_armed = false;
+    set_counter(&host, &guest, &timer, 1, random_below(2) ? deadline + edgy_size() : deadline - edgy_size());
+    if (is_pausing) resume_guest(&host, &guest, &timer, 1, 0);
+    timer.is_armed = true;
+    check_mover(&host, &guest, &timer);
   }
 }
 
@@ -721,6 +741,7 @@ int main(void) {
   test_cpus_sharing_a_clock();
   test_random_moves();
   test_random_counter_values();
+  test_arming_again_after_the_counter_is_set();
   test_refusals();
   test_untrusted_numbers();
   test_moving_a_million_timers();
