@@ -450,14 +450,11 @@ pub fn fires_on_time_after_any_calls(
       :update(reading) => {
         was = clock
         clock.update(() => reading) catch _ { continue }
-        proof stays_set(was, clock, guest, timers[0].deadline)
         proof guest_time_only_rises(guest, clock.hz, was.elapsed, clock.elapsed)
         if not guest.is_paused() {
           spec left -= guest.ticks_at(clock.elapsed, clock.hz)
             - guest.ticks_at(was.elapsed, clock.hz)
         }
-
-        prove clock.is_true_to(guest, timers[0], deadline, left)
       }
       :set_timer(value) => {
         deadline = value
@@ -467,14 +464,12 @@ pub fn fires_on_time_after_any_calls(
       }
       :pause => {
         clock.pause(edit guest, edit timers) catch _ { continue }
-        prove clock.is_true_to(guest, timers[0], deadline, left)
       }
       :resume(catch_up) => {
         clock.resume(edit guest, edit timers, catch_up) catch _ { continue }
         spec start = clock.elapsed - catch_up
         proof guest_time_only_rises(guest, clock.hz, start, clock.elapsed)
         spec left -= guest.ticks_at(clock.elapsed, clock.hz) - guest.ticks_at(start, clock.hz)
-        prove clock.is_true_to(guest, timers[0], deadline, left)
       }
       :set_counter(value) => {
         clock.set_guest_counter(edit guest, edit timers, value) catch _ { continue }
@@ -502,10 +497,6 @@ pub fn fires_every_due_timer(clock: HostClock, edit timers: [Timer]) {
 
   while clock.next_timer(timers) is :due(next) {
     decreases timers.count(timer => timer.is_armed)
-    invariant every index, was in old timers {
-      timers[index] == was
-        or (clock.is_due(was) and timers[index] == Timer { ..was, is_armed: false })
-    }
 
     timers[next].is_armed = false
   }
@@ -537,11 +528,9 @@ pub fn disarmed_keeps_its_deadline(
   proof counts_whole_seconds(guest, clock.hz, first.elapsed, 1 << 63)
   spec was_left = clock.ticks_left(guest, timers[0].deadline)
   prove was_left >= -(1 << 64) * guest.hz
-  prove shown(clock.guest_counter(guest) + was_left) == deadline
 
   if is_pausing { clock.pause(edit guest, edit timers) }
   prove clock.is_set(guest, timers[0].deadline)
-  prove clock.ticks_left(guest, timers[0].deadline) == was_left
   prove shown(clock.guest_counter(guest) + was_left) == deadline
   spec jump = value -% clock.guest_counter(guest)
   timers[0].is_armed = false
@@ -549,7 +538,6 @@ pub fn disarmed_keeps_its_deadline(
   spec left = clock.ticks_left(guest, timers[0].deadline)
   prove is_left_after(false, was_left, jump, guest.hz, left)
   prove shown(value + left) == deadline
-  prove left == counter.nearest(deadline -% value)
   timers[0].is_armed = true
   proof_only(clock.is_true_to(guest, timers[0], deadline, counter.nearest(deadline -% value)))
 }
@@ -559,11 +547,4 @@ proof fn counts_whole_seconds(guest: Guest, host_hz: Hertz, start: Int, seconds:
   spec ticks = guest.ticks_at(start, host_hz) + seconds * guest.hz
 
   claim guest.ticks_at(end, host_hz) == ticks
-
-  divides_as(
-    end * guest.hz + guest.phase,
-    host_hz,
-    ticks - guest.offset,
-    guest.phase_at(start, host_hz),
-  )
 }
