@@ -8,7 +8,7 @@ A library for a hypervisor written in C. It converts each guest's timer deadline
     cc -O2 -iquote dist/c hosts/c/demo.c dist/deadlines_rt.o dist/c/libdeadlines.a -o dist/demo
     dist/demo
 
-[The demo](hosts/c/demo.c) is a whole timer interrupt path on simulated hardware, with three guests whose counters wrap within seconds, and one of which then moves to a second host and sets its counter back. Start from that. `test/hosts.sh` runs it and [the C tests](hosts/c/tests.c).
+[The demo](hosts/c/demo.c) is a whole timer interrupt path on simulated hardware, with three guests whose counters wrap within seconds, and one of which then moves to a second host and sets its counter back. Start from that. `test/hosts.sh` runs it, [its tests](hosts/c/demo_tests.c) and [the library's C tests](hosts/c/tests.c).
 
 A hypervisor is usually compiled with `-mgeneral-regs-only` or `-mno-sse`. Then add `-include hosts/c/no_sse.h` for deadlines_rt.c, and for each file that includes deadlines.h.
 
@@ -47,11 +47,14 @@ The host has to:
 - expect early interrupts with nothing due, if its real timer compares without wrapping and a `pending` value is beyond the wrap;
 - use a running guest and its timers only with the clock that converted its deadlines or resumed it;
 - give `pause`, `resume` and `set_guest_counter` all of that guest's timers and no other's, and then call `next_timer` to arm its real timer again;
+- restore every one of a guest's timers before it resumes that guest or sets its counter. One that's restored after the resume stays paused, and doesn't fire;
 - set a guest's timers again after making the guest anew with another offset or frequency;
 - set a timer again before re-arming it, if it was armed and its deadline had been reached when its guest's counter was set;
 - disarm the timer instead of setting it for a deadline of all ones, if its guests mean "never" by that. It's an ordinary deadline here, which has already passed while the guest's counter is low.
 
-On one x86-64 machine, a conversion took 23 ns. `next_timer` looks at every timer, and took 1.6 ns for each of 10,000, or 3.8 ns for each of a million. Pausing or resuming took about 30 ns for each timer. Setting a counter took about 130 ns with one timer, and 50 ns for each of many. The header asks for 72 KB of stack, but nearly all of that is margin. If an interrupt's stack is smaller, start from `deadlines_stet_own_stack`, which is 416 bytes on x86-64 (320 without `set_guest_counter`, and 144 without `pause` and `resume` too), and add what your `read_counter` and the header's inline functions take.
+On one x86-64 machine, a conversion or `set_timer` took 23 ns. `next_timer` looks at every timer, and took 1.6 ns for each of 10,000, or 3.8 ns for each of a million. Each timer that fires needs a `next_timer` of its own, so firing many at once takes quadratic time: about 2 ms for 1,000, 0.3 s for 10,000 and up to a minute for 100,000. A long catch-up, or a counter that's set ahead, can make all of a guest's timers due at once.
+
+Pausing or resuming took about 30 ns for each timer. Setting a counter took about 130 ns with one timer, and 50 ns for each of many. The header asks for 72 KB of stack, but nearly all of that is margin. If an interrupt's stack is smaller, start from `deadlines_stet_own_stack`, which is 400 bytes on x86-64 (288 without `set_guest_counter`, and 144 without `pause` and `resume` too), and add what your `read_counter` and the header's inline functions take.
 
 ## Setting a guest's counter
 `set_guest_counter` handles a guest's write to its own counter, with any 64-bit value. The counter shows it as of the last reading, and steps at the same host ticks as it would have. A paused guest stays paused, and is saved and resumed with the new value. The call refuses a `zeroed_clock` or a `zeroed_guest`, and then changes nothing.
@@ -67,9 +70,9 @@ A disarmed timer keeps its value until it's 2^64 seconds overdue, which takes at
 
 While a guest is paused, set and disarm its timers as usual. A deadline from `convert` is then only for storing in a timer: its `lead` is `deadlines_paused_lead`, and its other fields count guest ticks and aren't a host time.
 
-On resuming, the counter goes on from where it stood, with the part of a tick that had passed. On a host of another frequency, that part is rounded down to a multiple of 1/(new host frequency). Each timer keeps the guest time that it stood for. Both calls refuse a `zeroed_clock` or a `zeroed_guest`, `pause` refuses a guest that's `already_paused`, and `resume` one that's `not_paused`. Failing those, `resume` refuses a catch-up of 2^63 or more as `catch_up_too_long`, since that's what a negative one becomes in C. A refusal changes nothing.
+On resuming, the counter goes on from where it stood, with the part of a tick that had passed. On a host of another frequency, that part is rounded down to a multiple of 1/(new host frequency). Each timer keeps the guest time that it stood for. Both calls refuse a `zeroed_clock` or a `zeroed_guest`, `pause` refuses a guest that's `already_paused`, and `resume` one that's `not_paused`. Last, `resume` refuses a catch-up of 2^63 or more as `catch_up_too_long`, since that's what a negative one becomes in C. A refusal changes nothing.
 
-To move a paused guest, send one `SavedGuest` and a `SavedTimer` for each timer, in any encoding. Each number has 64 bits, and only `ahead_high` is signed.
+To move a paused guest, send one `SavedGuest` and a `SavedTimer` for each timer, in any encoding, all saved with no change to the guest in between. Each number has 64 bits, and only `ahead_high` is signed.
 
 | Number | What it is | Its range | If it's outside that |
 |-|-|-|-|
@@ -103,7 +106,7 @@ Pausing, moving and setting a counter:
 - A resumed guest's counter goes on from exactly where it stood, plus any catch-up, and a negative catch-up is refused. On a host of another frequency, the part of a tick that had passed is rounded down, as described above.
 - After any number of pauses and moves, each timer is still due from the first host tick at which the running counter has reached its deadline. One that's more than 2^64 seconds overdue is taken to be just that old.
 - A counter that's set shows exactly that value, and keeps its frequency and the part of a tick that had passed. A running guest's counter then steps at the same host ticks as it would have, and a paused guest stays paused.
-- When a counter is set, a timer that was still waiting keeps its deadline, and is due once the counter has reached that from its new value. So does a disarmed one that's then armed again, reached or not, unless it was more than 2^64 seconds overdue.
+- When a counter is set, a timer that was still waiting keeps its deadline, and is due once the counter has reached that from its new value. So does a disarmed one that's then armed again, even if its deadline had been reached, unless it was more than 2^64 seconds overdue.
 - A timer that's set by `set_timer` is never lost or early, and never due while its guest is paused, however readings, pauses, resumes and settings of the counter fall between the host's calls.
 - Saving and restoring gives back the same paused guest and paused timers. Saving refuses any other timer, unless it's all zeros. Restoring refuses just the numbers that are out of range, and these rules cover whatever it accepts.
 - None of these calls arms or disarms a timer.
