@@ -99,7 +99,7 @@ Deadlines and timers:
 Counters:
 - A guest's counter follows the formula given for `Guest_new`, until it's first paused or set.
 - `is_before` orders any two times that are less than half the counter's range apart.
-- `update` calls your function exactly once, and never moves the clock back. It rejects a reading that's 1 to 2^63 ticks behind the last one, and then changes nothing. Any other moves the clock on to it, for the first 2^62 wraps. So a larger drop is taken for a wrap (see [NOTES.md](NOTES.md)).
+- `update` calls your function exactly once, and never moves the clock back. It rejects a reading that's 1 to 2^63 ticks behind the last one, and then changes nothing. Any other moves the clock on to it, for the first 2^62 wraps. So a larger drop is taken for a wrap.
 
 Pausing, moving and setting a counter:
 - A paused guest's counter stands still, and none of its timers is the next timer.
