@@ -729,3 +729,95 @@ test "a timer that's set just before its counter is set follows that counter" {
   clock.set_guest_counter(edit guest, edit timers, 0)
   expect clock.next_timer(timers) == pending(0, 347)
 }
+
+test "a host recovers from a counter that was reset, by moving its guests to a new clock" {
+  var clock = HostClock.new(1000, 0), guest = Guest.new(0, 300)
+  var timers = [clock.timer(guest, 100)]
+  clock.update(() => 200)
+  expect clock.update(() => 5) fails :went_backwards
+  expect clock.guest_counter(guest) == 60
+
+  clock.pause(edit guest, edit timers)
+  clock = HostClock.new(1000, 5)
+  clock.resume(edit guest, edit timers, 0)
+  expect clock.guest_counter(guest) == 60
+  expect clock.next_timer(timers) == pending(0, 139)
+  expect clock.counter_at(138, guest) == 99
+  expect clock.next_timer(timers) == pending(0, 139)
+  expect clock.counter_at(139, guest) == 100
+  expect clock.next_timer(timers) == :due(0)
+}
+
+test "an overdue timer is saved with how far behind it is" {
+  var clock = HostClock.new(1000, 0), guest = Guest.new(0, 300)
+  var timers = [clock.timer(guest, 100)]
+  clock.update(() => 502)
+  clock.pause(edit guest, edit timers)
+  expect save_guest(guest) == SavedGuest { counter: 150, hz: 300, phase: 600, host_hz: 1000 }
+  expect save_timer(timers[0]) == SavedTimer { is_armed: 1, ahead_high: -1, ahead_low: top - 49 }
+  save_and_restore(edit guest, edit timers)
+
+  clock = HostClock.new(2500, 1000)
+  clock.resume(edit guest, edit timers, 0)
+  expect clock.guest_counter(guest) == 150
+  expect clock.next_timer(timers) == :due(0)
+  expect timers[0].deadline.wraps == 0 and timers[0].deadline.counter == 579
+}
+
+test "timers that aren't side by side can be copied out and back" {
+  var clock = HostClock.new(1000, 0), guest = Guest.new(0, 300)
+  other = clock.timer(Guest.new(0, 1000), 600)
+  var its_timers = [clock.timer(guest, 100), clock.timer(guest, 10)]
+  clock.update(() => 15)
+  clock.pause(edit guest, edit its_timers)
+  expect clock.next_timer([its_timers[0], other, its_timers[1]]) == pending(1, 600)
+
+  clock.update(() => 500)
+  clock.resume(edit guest, edit its_timers, 0)
+  var timers = [its_timers[0], other, its_timers[1]]
+  for (index, counter) in [(2, u64(519)), (1, 600), (0, 819)] {
+    expect clock.next_timer(timers) == pending(index, counter)
+    timers[index].is_armed = false
+  }
+}
+
+test "a paused counter that's set past a deadline and back leaves it due, unless it's disarmed" {
+  (is_armed, expected) = each((true, Next.due(0)), (false, pending(0, 334)))
+  var clock = HostClock.new(1000, 0), guest = Guest.new(0, 300)
+  var timers = [Timer { ..clock.timer(guest, 100), is_armed }]
+  clock.update(() => 15)
+  clock.pause(edit guest, edit timers)
+  clock.set_guest_counter(edit guest, edit timers, 200)
+  clock.set_guest_counter(edit guest, edit timers, 4)
+  clock.resume(edit guest, edit timers, 0)
+  timers[0].is_armed = true
+  expect clock.next_timer(timers) == expected
+}
+
+test "a timer that's restored after its guest has resumed doesn't fire" {
+  var clock = HostClock.new(1000, 0), guest = Guest.new(0, 300)
+  var timers = [clock.timer(guest, 100)]
+  clock.update(() => 15)
+  clock.pause(edit guest, edit timers)
+  saved = save_timer(timers[0])
+  clock.resume(edit guest, edit timers[..0], 0)
+  timers[0] = restore_timer(saved)
+  expect clock.counter_at(1000, guest) == 300
+  expect clock.next_timer(timers) == :idle
+}
+
+test "all ones is an ordinary deadline" {
+  var clock = HostClock.new(1000, 0), guest = Guest.new(0, 300)
+  var timers = [clock.timer(guest, top)]
+  expect clock.next_timer(timers) == :due(0)
+  clock.set_guest_counter(edit guest, edit timers, top - 9)
+  clock.set_timer(guest, edit timers[0], top)
+  expect clock.next_timer(timers) == pending(0, 30)
+}
+
+test "of several saved numbers that are out of range, the first is reported" {
+  saved = SavedGuest { counter: 0, hz: 0, phase: 5, host_hz: 0 }
+  expect restore_guest(saved) fails :bad_hz
+  expect restore_guest(SavedGuest { ..saved, hz: 300 }) fails :bad_host_hz
+  expect restore_timer(SavedTimer { is_armed: 2, ahead_high: 1, ahead_low: 0 }) fails :bad_is_armed
+}

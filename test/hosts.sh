@@ -49,6 +49,9 @@ objcopy -R '.init_array*' dist/deadlines.o dist/deadlines_oldest.o
 cc $flags $hypervisor_flags hosts/c/tests.c dist/deadlines_oldest.o -pthread -o dist/tests_oldest
 dist/tests_oldest
 
+cc $flags hosts/c/trap_tests.c dist/deadlines.o -o dist/trap_tests
+dist/trap_tests
+
 cc $flags hosts/c/demo.c dist/deadlines.o -o dist/demo
 dist/demo > dist/demo.txt
 diff hosts/c/demo.expected dist/demo.txt
