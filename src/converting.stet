@@ -1,0 +1,78 @@
+// Converts a guest's deadline into a time on the host, and sets a timer for it.
+
+part of deadlines
+
+// Returns the first host time at which the guest's counter reaches `deadline`. A deadline that's up
+// to 2^63 ticks ahead of `guest_counter` is in the future. Any other has passed, and gives the time
+// when it did. If the clock or the guest is all zeros, this gives the latest time that there is,
+// which is never due. No other deadline has that value.
+//
+// If the guest is paused, the deadline is judged against its standing counter, and the result is
+// only for storing in one of its timers.
+//
+// The result is only good until the guest is next paused or resumed, or its counter is set, since
+// those calls can't move a deadline that isn't in a timer yet. `set_timer` leaves no such gap.
+export fn HostClock.convert(self, guest: Guest, deadline: u64) -> HostTime {
+  claim never allocates
+  claim never frees
+
+  // It's never early.
+  claim if @runs(guest) {
+    guest.ticks_at(result.ticks(), @hz) >= @asked_for(guest, deadline)
+  }
+
+  // It's less than one host tick late, since a tick sooner would have been early.
+  claim if @runs(guest) {
+    guest.ticks_at(result.ticks() - 1, @hz) < @asked_for(guest, deadline)
+  }
+
+  // It stands for the nearest time when the counter shows `deadline`, even if the guest is paused.
+  claim if not @is_zeroed(guest) {
+    @is_set(guest, result)
+      and @ticks_left(guest, result) > -half_range
+      and shown(@guest_counter(guest) + @ticks_left(guest, result)) == deadline
+  }
+
+  claim (result.ticks() == end_of_time.ticks()) == @is_zeroed(guest)
+  claim if @is_zeroed(guest) and not guest.is_paused() { result == end_of_time }
+  claim result.is_paused() == guest.is_paused()
+
+  if guest.is_paused() {
+    if @hz == 0 or guest.hz == 0 { return paused_end_of_time }
+    return HostTime.paused(counter.nearest(deadline -% guest.offset))
+  }
+
+  if @hz == 0 or guest.hz == 0 { return end_of_time }
+  position = scaling.position_after(@elapsed, guest.phase, @hz, guest.hz)
+  now = guest.offset +% position.count
+  wait = if deadline == now or counter.is_before(deadline, now) {
+    scaling.wait_since(now -% deadline, position.phase, @hz, guest.hz)
+  } else {
+    scaling.wait_until(deadline -% now, position.phase, @hz, guest.hz)
+  }
+
+  spec ahead = @asked_for(guest, deadline) - guest.ticks_at(@elapsed, @hz)
+  prove ahead
+    == if deadline == now or counter.is_before(deadline, now) {
+      -(now -% deadline)
+    } else {
+      deadline -% now
+    }
+
+  proof first_tick_to_reach(guest, @hz, @elapsed, ahead, wait.ticks)
+
+  converted = HostTime.from_ticks(@elapsed + wait.ticks, wait.lead)
+  proof measured_from(guest, @hz, @elapsed, converted)
+  proof divides_as(wait.ticks * guest.hz + position.phase - wait.lead, @hz, ahead, 0)
+  converted
+}
+
+// Sets one of a guest's timers for `deadline`, as `convert` judges it, and arms it. The guest may
+// be paused. Call `next_timer` afterwards.
+export fn HostClock.set_timer(self, guest: Guest, edit timer: Timer, deadline: u64) {
+  claim never allocates
+  claim never frees
+  claim timer.is_armed and timer.deadline == @convert(guest, deadline)
+
+  timer = Timer { is_armed: true, deadline: @convert(guest, deadline) }
+}
