@@ -28,7 +28,7 @@ export fn HostClock.convert(self, guest: Guest, deadline: u64) -> HostTime {
 
   // It stands for the nearest time when the counter shows `deadline`, even if the guest is paused.
   claim if not @is_zeroed(guest) {
-    @is_set(guest, result)
+    @is_in_step(guest, result)
       and @ticks_left(guest, result) > -half_range
       and shown(@guest_counter(guest) + @ticks_left(guest, result)) == deadline
   }

@@ -204,11 +204,11 @@ pub fn catches_up_by_the_time_between(
   )
 }
 
-// A timer that's set stays so as time goes by, and comes nearer by just what its guest has counted.
-// With the claims of `convert`, `pause`, `resume` and `set_guest_counter`, this covers any run of
-// those calls.
-pub proof fn stays_set(clock: HostClock, later: HostClock, guest: Guest, deadline: HostTime) {
-  require clock.is_set(guest, deadline), later.hz == clock.hz, later.elapsed >= clock.elapsed
+// A timer that's in step with its guest stays so as time goes by, and comes nearer by just what the
+// guest has counted. With the claims of `convert`, `pause`, `resume` and `set_guest_counter`, this
+// covers any run of those calls.
+pub proof fn stays_in_step(clock: HostClock, later: HostClock, guest: Guest, deadline: HostTime) {
+  require clock.is_in_step(guest, deadline), later.hz == clock.hz, later.elapsed >= clock.elapsed
 
   spec counted = if guest.is_paused() {
     0
@@ -216,16 +216,18 @@ pub proof fn stays_set(clock: HostClock, later: HostClock, guest: Guest, deadlin
     guest.ticks_at(later.elapsed, later.hz) - guest.ticks_at(clock.elapsed, clock.hz)
   }
 
-  claim later.is_set(guest, deadline)
+  claim later.is_in_step(guest, deadline)
   claim later.ticks_left(guest, deadline) == clock.ticks_left(guest, deadline) - counted
 
   guest_time_only_rises(guest, clock.hz, clock.elapsed, later.elapsed)
 }
 
-// A timer that's set is due just when its guest is running and has no ticks left to count, however
-// it came to be set.
+// A timer that's in step is due just when its guest is running and has no ticks left to count,
+// however it came to be in step.
 pub proof fn due_with_no_ticks_left(clock: HostClock, guest: Guest, timers: [Timer], index: Size) {
-  require index < timers.size, timers[index].is_armed, clock.is_set(guest, timers[index].deadline)
+  require index < timers.size,
+    timers[index].is_armed,
+    clock.is_in_step(guest, timers[index].deadline)
 
   spec deadline = timers[index].deadline
   spec has_reached = not guest.is_paused() and clock.ticks_left(guest, deadline) <= 0
@@ -261,7 +263,7 @@ pub fn paused_is_never_next(
 // Saving and restoring gives back the same guest and the same timer.
 pub proof fn saving_loses_nothing(clock: HostClock, guest: Guest, timer: Timer) {
   require guest.is_paused(), guest.hz > 0
-  require clock.is_set(guest, timer.deadline) or timer.deadline == paused_end_of_time
+  require clock.is_in_step(guest, timer.deadline) or timer.deadline == paused_end_of_time
 
   claim restore_guest(save_guest(guest)) == guest
   claim restore_timer(save_timer(timer)) == timer
@@ -276,15 +278,19 @@ pub proof fn saving_drops_no_deadline(timer: Timer) {
   }
 }
 
-// Whatever numbers are accepted make a paused guest, and a timer that's set or that never fires.
-// So the claims about those cover them.
-pub proof fn restored_is_set(clock: HostClock, saved_guest: SavedGuest, saved_timer: SavedTimer) {
+// Whatever numbers are accepted make a paused guest, and a timer that's in step or that never
+// fires. So the claims about those cover them.
+pub proof fn restored_is_in_step(
+  clock: HostClock,
+  saved_guest: SavedGuest,
+  saved_timer: SavedTimer,
+) {
   require clock.hz > 0
 
   claim if restore_guest(saved_guest) returns guest and restore_timer(saved_timer) returns timer {
     guest.is_paused()
       and guest.hz > 0
-      and (clock.is_set(guest, timer.deadline) or timer.deadline == paused_end_of_time)
+      and (clock.is_in_step(guest, timer.deadline) or timer.deadline == paused_end_of_time)
   }
 }
 
@@ -312,7 +318,7 @@ pub fn fires_on_time_after_a_move(
   deadline = first.guest_counter(guest) +% u64.wrap(ahead)
   var timers = [Timer { is_armed: true, deadline: first.convert(guest, deadline) }]
   prove first.ticks_left(guest, timers[0].deadline) == ahead
-  proof stays_set(first, from, guest, timers[0].deadline)
+  proof stays_in_step(first, from, guest, timers[0].deadline)
 
   from.pause(edit guest, edit timers)
   proof saving_loses_nothing(from, guest, timers[0])
@@ -320,7 +326,7 @@ pub fn fires_on_time_after_a_move(
   timers[0] = restore_timer(save_timer(timers[0]))
   to.resume(edit guest, edit timers, catch_up)
 
-  proof stays_set(to, later, guest, timers[0].deadline)
+  proof stays_in_step(to, later, guest, timers[0].deadline)
   proof due_with_no_ticks_left(later, guest, timers, 0)
   proof guest_time_only_rises(guest, to.hz, to.elapsed - catch_up, later.elapsed)
 
@@ -372,7 +378,7 @@ pub fn fires_on_time_after_a_setting(
 
   spec was_left = first.asked_for(guest, deadline) - guest.ticks_at(clock.elapsed, clock.hz)
   var timers = [Timer { is_armed: true, deadline: first.convert(guest, deadline) }]
-  proof set_for_what_was_asked(first, clock, guest, deadline)
+  proof in_step_with_what_was_asked(first, clock, guest, deadline)
 
   spec jump = value -% clock.guest_counter(guest)
   clock.set_guest_counter(edit guest, edit timers, value)
@@ -382,7 +388,7 @@ pub fn fires_on_time_after_a_setting(
   proof only_one_is_nearest(clock, guest, deadline, left)
   prove if was_left > 0 { shown(value + left) == deadline } else { left <= 0 }
 
-  proof stays_set(clock, later, guest, timers[0].deadline)
+  proof stays_in_step(clock, later, guest, timers[0].deadline)
   proof due_with_no_ticks_left(later, guest, timers, 0)
   proof guest_time_only_rises(guest, clock.hz, clock.elapsed, later.elapsed)
 
@@ -390,16 +396,21 @@ pub fn fires_on_time_after_a_setting(
   proof_only((later.next_timer(timers) == :due(0)) == (was_left <= 0 or has_since))
 }
 
-proof fn set_for_what_was_asked(first: HostClock, later: HostClock, guest: Guest, deadline: u64) {
+proof fn in_step_with_what_was_asked(
+  first: HostClock,
+  later: HostClock,
+  guest: Guest,
+  deadline: u64,
+) {
   require first.runs(guest), later.hz == first.hz, later.elapsed >= first.elapsed
 
   spec converted = first.convert(guest, deadline)
 
-  claim later.is_set(guest, converted)
+  claim later.is_in_step(guest, converted)
   claim later.ticks_left(guest, converted)
     == first.asked_for(guest, deadline) - guest.ticks_at(later.elapsed, later.hz)
 
-  stays_set(first, later, guest, converted)
+  stays_in_step(first, later, guest, converted)
 }
 
 proof fn only_one_is_nearest(clock: HostClock, guest: Guest, deadline: u64, ahead: Int) {
@@ -417,7 +428,7 @@ pub type Call = update(u64) | set_timer(u64) | pause | resume(u64) | set_counter
 // Whether a timer is true to a guest that has `left` ticks to count until it reaches `deadline`.
 spec fn HostClock.is_true_to(self, guest: Guest, timer: Timer, deadline: u64, left: Int) -> Bool {
   timer.is_armed
-    and @is_set(guest, timer.deadline)
+    and @is_in_step(guest, timer.deadline)
     and if left > 0 {
       @ticks_left(guest, timer.deadline) == left and shown(@guest_counter(guest) + left) == deadline
     } else {
@@ -523,14 +534,14 @@ pub fn disarmed_keeps_its_deadline(
   claim succeeds and result
 
   var timers = [Timer { is_armed: true, deadline: first.convert(guest, deadline) }]
-  proof set_for_what_was_asked(first, clock, guest, deadline)
+  proof in_step_with_what_was_asked(first, clock, guest, deadline)
   proof guest_time_only_rises(guest, clock.hz, clock.elapsed, first.elapsed + (1 << 63) * clock.hz)
   proof counts_whole_seconds(guest, clock.hz, first.elapsed, 1 << 63)
   spec was_left = clock.ticks_left(guest, timers[0].deadline)
   prove was_left >= -(1 << 64) * guest.hz
 
   if is_pausing { clock.pause(edit guest, edit timers) }
-  prove clock.is_set(guest, timers[0].deadline)
+  prove clock.is_in_step(guest, timers[0].deadline)
   prove shown(clock.guest_counter(guest) + was_left) == deadline
   spec jump = value -% clock.guest_counter(guest)
   timers[0].is_armed = false
