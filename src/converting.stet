@@ -37,28 +37,19 @@ export fn HostClock.convert(self, guest: Guest, deadline: u64) -> HostTime {
   claim if @is_zeroed(guest) and not guest.is_paused() { result == end_of_time }
   claim result.is_paused() == guest.is_paused()
 
+  if @hz == 0 or guest.hz == 0 {
+    return if guest.is_paused() { paused_end_of_time } else { end_of_time }
+  }
+
   if guest.is_paused() {
-    if @hz == 0 or guest.hz == 0 { return paused_end_of_time }
     return HostTime.paused(counter.nearest(deadline -% guest.offset))
   }
 
-  if @hz == 0 or guest.hz == 0 { return end_of_time }
   position = scaling.position_after(@elapsed, guest.phase, @hz, guest.hz)
-  now = guest.offset +% position.count
-  wait = if deadline == now or counter.is_before(deadline, now) {
-    scaling.wait_since(now -% deadline, position.phase, @hz, guest.hz)
-  } else {
-    scaling.wait_until(deadline -% now, position.phase, @hz, guest.hz)
-  }
+  ahead = counter.nearest(deadline -% (guest.offset +% position.count))
+  wait = scaling.wait_for(ahead, position.phase, @hz, guest.hz)
 
-  spec ahead = @asked_for(guest, deadline) - guest.ticks_at(@elapsed, @hz)
-  prove ahead
-    == if deadline == now or counter.is_before(deadline, now) {
-      -(now -% deadline)
-    } else {
-      deadline -% now
-    }
-
+  prove ahead == @asked_for(guest, deadline) - guest.ticks_at(@elapsed, @hz)
   proof first_tick_to_reach(guest, @hz, @elapsed, ahead, wait.ticks)
 
   converted = HostTime.from_ticks(@elapsed + wait.ticks, wait.lead)

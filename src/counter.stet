@@ -25,6 +25,8 @@ export fn is_before(a: u64, b: u64) -> Bool {
 // Returns how far ahead of a counter a value is, given their wrapped difference. It's negative if
 // the value is nearer behind, and a tie goes to the future.
 pub fn nearest(distance: u64) -> i128 {
+  claim shown(result) == distance and -half_range < result <= half_range
+
   if distance <= half_range { distance } else { distance - range }
 }
 
