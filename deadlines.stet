@@ -12,7 +12,8 @@ part src/pausing, src/saving, src/setting
 // What's only there for the proofs.
 part src/terms, src/promises, src/lemmas
 
-import ./src/counter { HostTime, end_of_time, half_range, paused_end_of_time, range, shown }
+import ./src/counter { half_range, range, shown }
+import ./src/host_time { Countdown, HostTime, end_of_time, paused_end_of_time }
 import ./src/scaling {
   BadFrequency, Elapsed, Hertz, HertzOrZero, divides_as, left_over, whole_ticks,
 }

@@ -32,7 +32,7 @@ test "a reading that goes backwards is rejected, and the next good one is accept
   expect clock.update(() => start -% back) fails :went_backwards
   expect clock.now() == HostTime { wraps: 0, counter: start }
   clock.update(() => start +% 1)
-  expect clock.now().ticks() == i128(start) + 1
+  expect clock.now().host_ticks() == i128(start) + 1
 }
 
 test "a clock that can count no further says so" {
@@ -112,15 +112,15 @@ test "a deadline may be beyond a wrap of both counters" {
 test "a deadline that has passed gives the time when it did" {
   clock = HostClock.new(1000, 5500)
   guest = Guest.new(10, 1)
-  expect clock.convert(guest, 15).ticks() == 5000
+  expect clock.convert(guest, 15).host_ticks() == 5000
   expect clock.convert(guest, 9) == HostTime { wraps: -1, counter: top - 999 }
 }
 
 test "a deadline that's exactly half the range away is in the future" {
   clock = HostClock.new(1, 0)
   guest = Guest.new(0, 1)
-  expect clock.convert(guest, half_range).ticks() == half_range
-  expect clock.convert(guest, half_range + 1).ticks() == 1 - i128(half_range)
+  expect clock.convert(guest, half_range).host_ticks() == half_range
+  expect clock.convert(guest, half_range + 1).host_ticks() == 1 - i128(half_range)
 }
 
 test "a slow guest's deadline may be many host wraps away" {
@@ -132,7 +132,7 @@ test "a slow guest's deadline may be many host wraps away" {
 // it. That's negative for one in the future.
 fn converts_exactly(clock: HostClock, guest: Guest, behind: Int) -> Bool {
   asked = model_ticks(clock, guest, clock.elapsed).sub_int(behind)
-  ticks = clock.convert(guest, model_counter(asked)).ticks()
+  ticks = clock.convert(guest, model_counter(asked)).host_ticks()
   model_ticks(clock, guest, ticks).compare(asked) >= 0
     and model_ticks(clock, guest, ticks - 1).compare(asked) < 0
 }
@@ -228,7 +228,7 @@ test "a zeroed guest's timer doesn't hide another's" {
 test "a zeroed clock rejects every reading, and its guests stand still" (guest: Guest, at: u64) {
   var clock = zeroed_clock
   expect clock.update(() => at) fails :zeroed_clock
-  expect clock.now().ticks() == 0
+  expect clock.now().host_ticks() == 0
   expect clock.guest_counter(guest) == guest.offset
   expect clock.convert(guest, at)
     == if guest.is_paused() { paused_end_of_time } else { end_of_time }
@@ -419,8 +419,8 @@ test "only timers that are 2^64 seconds overdue or more tie" {
   for reading in [half_range + 3, 1, 2] { clock.update(() => reading) }
   clock.pause(edit guest, edit timers)
   HostClock.new(half_range - 1, 0).resume(edit guest, edit timers, longest_catch_up)
-  expect timers[0].deadline.ticks() == (1 - range) * (half_range - 1) - longest_catch_up
-  expect timers[1].deadline.ticks() == timers[0].deadline.ticks() - (half_range - 1)
+  expect timers[0].deadline.host_ticks() == (1 - range) * (half_range - 1) - longest_catch_up
+  expect timers[1].deadline.host_ticks() == timers[0].deadline.host_ticks() - (half_range - 1)
   expect timers[2] == timers[1]
 }
 

@@ -68,7 +68,7 @@ fn HostClock.accept(edit self, reading: u64) fails BadReading {
 
 // Returns the time of the last accepted reading.
 export fn HostClock.now(self) -> HostTime {
-  claim result.ticks() == @elapsed
+  claim not result.is_paused() and result.host_ticks() == @elapsed
 
-  HostTime.from_ticks(@elapsed)
+  HostTime.from_host_ticks(@elapsed)
 }

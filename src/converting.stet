@@ -16,14 +16,16 @@ export fn HostClock.convert(self, guest: Guest, deadline: u64) -> HostTime {
   claim never allocates
   claim never frees
 
+  claim result.is_paused() == guest.is_paused()
+
   // It's never early.
   claim if @runs(guest) {
-    guest.ticks_at(result.ticks(), @hz) >= @asked_for(guest, deadline)
+    guest.ticks_at(result.host_ticks(), @hz) >= @asked_for(guest, deadline)
   }
 
   // It's less than one host tick late, since a tick sooner would have been early.
   claim if @runs(guest) {
-    guest.ticks_at(result.ticks() - 1, @hz) < @asked_for(guest, deadline)
+    guest.ticks_at(result.host_ticks() - 1, @hz) < @asked_for(guest, deadline)
   }
 
   // It stands for the nearest time when the counter shows `deadline`, even if the guest is paused.
@@ -33,9 +35,8 @@ export fn HostClock.convert(self, guest: Guest, deadline: u64) -> HostTime {
       and shown(@guest_counter(guest) + @ticks_left(guest, result)) == deadline
   }
 
-  claim (result.ticks() == end_of_time.ticks()) == @is_zeroed(guest)
+  claim result.is_end_of_time() == @is_zeroed(guest)
   claim if @is_zeroed(guest) and not guest.is_paused() { result == end_of_time }
-  claim result.is_paused() == guest.is_paused()
 
   if @hz == 0 or guest.hz == 0 {
     return if guest.is_paused() { paused_end_of_time } else { end_of_time }
@@ -52,7 +53,7 @@ export fn HostClock.convert(self, guest: Guest, deadline: u64) -> HostTime {
   prove ahead == @asked_for(guest, deadline) - guest.ticks_at(@elapsed, @hz)
   proof first_tick_to_reach(guest, @hz, @elapsed, ahead, wait.ticks)
 
-  converted = HostTime.from_ticks(@elapsed + wait.ticks, wait.lead)
+  converted = HostTime.from_host_ticks(@elapsed + wait.ticks, wait.lead)
   proof measured_from(guest, @hz, @elapsed, converted)
   proof divides_as(wait.ticks * guest.hz + position.phase - wait.lead, @hz, ahead, 0)
   converted

@@ -14,9 +14,3 @@ test "a value is before those in the half range after it" (start: u64, gap: Int)
   later = u64.wrap(i128(start) + gap)
   expect is_before(start, later) == (gap > 0)
 }
-
-test HostTime.from_ticks {
-  5         => HostTime { wraps: 0, counter: 5, lead: 0 }
-  range + 5 => HostTime { wraps: 1, counter: 5, lead: 0 }
-  -1        => HostTime { wraps: -1, counter: 0xffff_ffff_ffff_ffff, lead: 0 }
-}

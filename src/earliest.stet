@@ -1,6 +1,6 @@
 // Chooses the next timer to fire.
 
-import ./counter { HostTime }
+import ./host_time { HostTime }
 
 // One entry in the host's array of timers. A timer that's all zeros isn't armed.
 pub data Timer { is_armed: Bool, deadline: HostTime }
@@ -12,8 +12,8 @@ pub spec fn Timer.is_live(self) -> Bool { @is_armed and not @deadline.is_paused(
 pub spec fn is_earliest(timers: [Timer], index: Int) -> Bool {
   0 <= index < timers.size and timers[index].is_live() and every other, timer in timers {
     if timer.is_live() {
-      timers[index].deadline.ticks() < timer.deadline.ticks()
-        or (timers[index].deadline.ticks() == timer.deadline.ticks() and index <= other)
+      timers[index].deadline.host_ticks() < timer.deadline.host_ticks()
+        or (timers[index].deadline.host_ticks() == timer.deadline.host_ticks() and index <= other)
     }
   }
 }
@@ -30,14 +30,14 @@ pub fn find_earliest(timers: [Timer]) -> Size? {
   var earliest: Size? = none, earliest_ticks = i128.max_value()
   for index, timer in timers {
     invariant if earliest is some(found) {
-      is_earliest(timers[..index], found) and earliest_ticks == timers[found].deadline.ticks()
+      is_earliest(timers[..index], found) and earliest_ticks == timers[found].deadline.host_ticks()
     } else {
       every other in timers[..index] { not other.is_live() }
     }
 
     // The test for a pause comes last, since few timers get that far. Making it first, beside the
-    // test for an armed timer, made this loop 40% slower.
-    ticks = timer.deadline.ticks()
+    // test for an armed timer, made this loop 40% slower. Until then, these may be a guest's ticks.
+    ticks = timer.deadline.raw_ticks()
     if timer.is_armed
         and (ticks < earliest_ticks or earliest is none)
         and not timer.deadline.is_paused() {

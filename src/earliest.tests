@@ -1,5 +1,5 @@
 fn armed(ticks: i128) -> Timer {
-  Timer { is_armed: true, deadline: HostTime.from_ticks(ticks) }
+  Timer { is_armed: true, deadline: HostTime.from_host_ticks(ticks) }
 }
 
 test "timers that aren't armed are left out" {
@@ -26,7 +26,7 @@ test "a tie goes to the lowest index" {
 }
 
 test "deadlines on the same host tick tie, whichever its guest reaches first" {
-  sooner = Timer { is_armed: true, deadline: HostTime.from_ticks(7, lead: 3) }
+  sooner = Timer { is_armed: true, deadline: HostTime.from_host_ticks(7, lead: 3) }
   expect find_earliest([armed(7), sooner]) == 0
 }
 

@@ -29,22 +29,22 @@ export fn HostClock.next_timer(self, timers: [Timer]) -> Next {
 
   claim match result {
     :idle => every timer in timers { not timer.is_live() }
-    :due(index) => is_earliest(timers, index) and timers[index].deadline.ticks() <= @elapsed
+    :due(index) => is_earliest(timers, index) and timers[index].deadline.host_ticks() <= @elapsed
     :pending(alarm) => is_earliest(timers, alarm.index)
-      and 0 < timers[alarm.index].deadline.ticks() - @elapsed < half_range
-      and alarm.counter == shown(timers[alarm.index].deadline.ticks())
+      and 0 < timers[alarm.index].deadline.host_ticks() - @elapsed < half_range
+      and alarm.counter == shown(timers[alarm.index].deadline.host_ticks())
     :distant(index) =>
-      is_earliest(timers, index) and timers[index].deadline.ticks() - @elapsed >= half_range
+      is_earliest(timers, index) and timers[index].deadline.host_ticks() - @elapsed >= half_range
   }
 
   // No other timer, whatever its deadline, can keep the host from seeing that one is due.
   claim every timer in timers {
-    if timer.is_live() and timer.deadline.ticks() <= @elapsed { result is :due(_) }
+    if timer.is_live() and timer.deadline.host_ticks() <= @elapsed { result is :due(_) }
   }
 
   index = find_earliest(timers) else return :idle
   deadline = timers[index].deadline
-  if deadline.ticks() <= @elapsed { return :due(index) }
-  if deadline.ticks() >= @elapsed + half_range { return :distant(index) }
+  if deadline.host_ticks() <= @elapsed { return :due(index) }
+  if deadline.host_ticks() >= @elapsed + half_range { return :distant(index) }
   :pending(Alarm { index, counter: deadline.counter })
 }

@@ -150,7 +150,7 @@ fn World.check(self) {
     next = @clock.next_timer([Timer { ..timer, is_armed: @model.asked[slot] is not none }])
     if not @model.is_paused and @model.asked[slot] is some(asked) {
       expect (next == :due(0)) == (asked.compare(@model.ticks()) <= 0)
-      wait = whole(timer.deadline.ticks()).sub(whole(@clock.elapsed))
+      wait = whole(timer.deadline.host_ticks()).sub(whole(@clock.elapsed))
       expect wait.compare(@model.wait_for(asked)) == 0
     } else {
       expect next == :idle
@@ -162,7 +162,7 @@ fn follow_the_model(host_hz: Hertz, guest_hz: Hertz, offset: u64, steps: [Step])
   var world = World {
     clock: HostClock.new(host_hz, 0),
     guest: Guest.new(offset, guest_hz),
-    timers: List.filled(3, Timer { is_armed: false, deadline: HostTime.from_ticks(0) }),
+    timers: List.filled(3, Timer { is_armed: false, deadline: HostTime.from_host_ticks(0) }),
     model: Model { guest_hz, parts: whole(offset).mul(whole(host_hz)), parts_per_tick: host_hz },
   }
 

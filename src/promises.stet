@@ -12,7 +12,7 @@ pub fn keeps_up(edit clock: HostClock, step: u64) -> Bool {
 
   real_time = clock.elapsed + step
   clock.update(() => u64.wrap(real_time))
-  clock.now().ticks() == real_time
+  clock.now().host_ticks() == real_time
 }
 
 // If the counter has really gone back by up to half the range, the host is told, and time stands
@@ -90,7 +90,8 @@ pub proof fn guest_sees_it_on_time(
   then: HostClock,
 ) {
   require clock.runs(guest), sooner.hz == clock.hz, then.hz == clock.hz
-  require then.elapsed == clock.convert(guest, deadline).ticks(), sooner.elapsed == then.elapsed - 1
+  require then.elapsed == clock.convert(guest, deadline).host_ticks(),
+    sooner.elapsed == then.elapsed - 1
 
   claim not counter.is_before(then.guest_counter(guest), deadline)
   claim counter.is_before(sooner.guest_counter(guest), deadline)
@@ -117,9 +118,9 @@ pub proof fn deadlines_keep_their_order(
   require first == shown(clock.guest_counter(guest) + to_first)
   require second == shown(clock.guest_counter(guest) + to_second)
 
-  claim clock.convert(guest, first).ticks() <= clock.convert(guest, second).ticks()
+  claim clock.convert(guest, first).host_ticks() <= clock.convert(guest, second).host_ticks()
 
-  due_once_reached(clock, guest, first, clock.convert(guest, second).ticks())
+  due_once_reached(clock, guest, first, clock.convert(guest, second).host_ticks())
 }
 
 // They also keep their order if they were set at different readings, whichever was set first.
@@ -133,9 +134,9 @@ pub proof fn order_survives_other_readings(
   require clock.runs(guest), other.hz == clock.hz
   require clock.asked_for(guest, first) <= other.asked_for(guest, second)
 
-  claim clock.convert(guest, first).ticks() <= other.convert(guest, second).ticks()
+  claim clock.convert(guest, first).host_ticks() <= other.convert(guest, second).host_ticks()
 
-  due_once_reached(clock, guest, first, other.convert(guest, second).ticks())
+  due_once_reached(clock, guest, first, other.convert(guest, second).host_ticks())
 }
 
 // Pauses a guest that has no timers, and resumes it on another clock, or on the same one later.
@@ -232,7 +233,7 @@ pub proof fn due_with_no_ticks_left(clock: HostClock, guest: Guest, timers: [Tim
   spec deadline = timers[index].deadline
   spec has_reached = not guest.is_paused() and clock.ticks_left(guest, deadline) <= 0
 
-  claim (timers[index].is_live() and deadline.ticks() <= clock.elapsed) == has_reached
+  claim (timers[index].is_live() and deadline.host_ticks() <= clock.elapsed) == has_reached
   claim if clock.next_timer(timers) == :due(index) { has_reached }
   claim if has_reached { clock.next_timer(timers) is :due(_) }
 
@@ -450,7 +451,7 @@ pub fn fires_on_time_after_any_calls(
   claim result
 
   var deadline = first_deadline
-  var timers = [Timer { is_armed: false, deadline: HostTime.from_ticks(0) }]
+  var timers = [Timer { is_armed: false, deadline: HostTime.from_host_ticks(0) }]
   clock.set_timer(guest, edit timers[0], deadline)
   spec var left: Int = counter.nearest(deadline -% clock.guest_counter(guest))
 
@@ -514,7 +515,7 @@ pub fn fires_every_due_timer(clock: HostClock, edit timers: [Timer]) {
 }
 
 spec fn HostClock.is_due(self, timer: Timer) -> Bool {
-  timer.is_live() and timer.deadline.ticks() <= @elapsed
+  timer.is_live() and timer.deadline.host_ticks() <= @elapsed
 }
 
 // A guest sets a timer, runs on for up to 2^63 seconds, and may be paused. It disarms the timer,

@@ -24,6 +24,9 @@ pub data SavedTimer {
   ahead_low: u64,
 }
 
+// How far ahead a timer that never fires is saved as being.
+const saved_end_of_time = i128.max_value()
+
 // Which saved number was out of range.
 pub type BadSave =
   // `hz` isn't from 1 to 2^63 - 1.
@@ -93,7 +96,7 @@ export fn save_timer(timer: Timer) -> SavedTimer fails Refusal {
 
   claim if timer.deadline.is_paused() {
     succeeds
-  } else if timer.is_armed or timer.deadline.ticks() != 0 or timer.deadline.lead != 0 {
+  } else if timer.is_armed or timer.deadline.host_ticks() != 0 or timer.deadline.lead != 0 {
     fails :not_paused
   } else {
     succeeds and result.ahead_high == 0 and result.ahead_low == 0
@@ -104,7 +107,7 @@ export fn save_timer(timer: Timer) -> SavedTimer fails Refusal {
   }
 
   // The host may have disarmed it by zeroing it.
-  is_zeroed = timer == Timer { is_armed: false, deadline: HostTime.from_ticks(0) }
+  is_zeroed = timer == Timer { is_armed: false, deadline: HostTime.from_host_ticks(0) }
   if not timer.deadline.is_paused() and not is_zeroed { fail :not_paused }
 
   SavedTimer {
@@ -129,16 +132,16 @@ export fn restore_timer(saved: SavedTimer) -> Timer fails BadSave {
     succeeds
       and result.is_armed == (saved.is_armed == 1)
       and result.deadline.is_paused()
-      and result.deadline.ticks() == ahead
+      and result.deadline.guest_ticks() == ahead
   }
 
   if saved.is_armed > 1 { fail :bad_is_armed }
-  deadline = HostTime {
-    wraps: saved.ahead_high,
-    counter: saved.ahead_low,
-    lead: counter.paused_lead,
+  ticks = i128(saved.ahead_high) * range + saved.ahead_low
+  deadline = if ticks == saved_end_of_time {
+    paused_end_of_time
+  } else {
+    HostTime.paused(Countdown.of(ticks) else fail :too_far_ahead)
   }
 
-  if deadline.ticks() > half_range and deadline != paused_end_of_time { fail :too_far_ahead }
   Timer { is_armed: saved.is_armed == 1, deadline }
 }
