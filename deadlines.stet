@@ -13,7 +13,9 @@ part src/pausing, src/saving, src/setting
 part src/terms, src/promises, src/lemmas
 
 import ./src/counter { half_range, range, shown }
-import ./src/host_time { Countdown, HostTime, end_of_time, paused_end_of_time }
+import ./src/host_time {
+  Countdown, HostTime, end_of_time, limit_overdue, most_overdue, paused_end_of_time,
+}
 import ./src/scaling {
   BadFrequency, Elapsed, Hertz, HertzOrZero, divides_as, left_over, whole_ticks,
 }
