@@ -19,4 +19,4 @@ import ./src/host_time {
 import ./src/scaling {
   BadFrequency, Elapsed, Hertz, HertzOrZero, divides_as, left_over, whole_ticks,
 }
-import ./src/earliest { Timer, find_earliest, is_earliest }
+import ./src/earliest { Timer, find_earliest, is_earliest, zeroed_timer }

@@ -152,7 +152,7 @@ test "conversion is exact at every combination of limits" {
 }
 
 fn HostClock.timer(self, guest: Guest, deadline: u64) -> Timer {
-  var timer = unused_timer
+  var timer = zeroed_timer
   @set_timer(guest, edit timer, deadline)
   timer
 }
@@ -211,7 +211,6 @@ test "a timer stays due however long it's left" {
 
 const zeroed_clock = HostClock { hz: 0, elapsed: 0 }
 const zeroed_guest = Guest { offset: 0, hz: 0 }
-const unused_timer = Timer { is_armed: false, deadline: HostTime { wraps: 0, counter: 0 } }
 
 test "a zeroed guest's counter stays at 0, and its timer never fires" (clock: HostClock, at: u64) {
   expect clock.guest_counter(zeroed_guest) == 0
@@ -372,7 +371,7 @@ test "a catch-up of 2^63 - 1 is counted in full" {
 test "a paused guest's timers can be set and disarmed, and another guest's are untouched" {
   var clock = HostClock.new(1000, 0), guest = Guest.new(0, 300)
   other = clock.timer(Guest.new(0, 1000), 600)
-  var timers = [clock.timer(guest, 3), clock.timer(guest, 10), unused_timer, other]
+  var timers = [clock.timer(guest, 3), clock.timer(guest, 10), zeroed_timer, other]
   clock.update(() => 15)
   expect clock.next_timer(timers) == :due(0)
 
@@ -481,13 +480,13 @@ test "only what's paused can be saved" {
   expect save_guest(guest) fails :not_paused
   expect save_timer(timer) fails :not_paused
   expect save_timer(Timer { ..timer, is_armed: false }) fails :not_paused
-  expect save_timer(Timer { ..unused_timer, is_armed: true }) fails :not_paused
+  expect save_timer(Timer { ..zeroed_timer, is_armed: true }) fails :not_paused
 }
 
 test "a disarmed timer that was left out of the pause isn't saved, unless it's all zeros" {
   var clock = HostClock.new(1000, 0), guest = Guest.new(0, 300)
   disarmed = Timer { ..clock.timer(guest, 100), is_armed: false }
-  var timers = [disarmed, disarmed, unused_timer]
+  var timers = [disarmed, disarmed, zeroed_timer]
   clock.update(() => 15)
   clock.pause(edit guest, edit timers[..1])
   expect save_timer(timers[0]) == SavedTimer { is_armed: 0, ahead_high: 0, ahead_low: 96 }
@@ -572,7 +571,7 @@ test "setting a counter a thousand times gains and loses nothing" {
 test "setting a counter leaves another guest's counter and timer alone" {
   var clock = HostClock.new(1000, 0), guest = Guest.new(0, 300)
   other = Guest.new(0, 1000)
-  var timers = [unused_timer, unused_timer, unused_timer, clock.timer(other, 600)]
+  var timers = [zeroed_timer, zeroed_timer, zeroed_timer, clock.timer(other, 600)]
   clock.update(() => 15)
   clock.set_guest_counter(edit guest, edit timers[..3], half_range)
   expect clock.guest_counter(other) == 15
@@ -705,7 +704,7 @@ test "a timer that was set with a zeroed clock still never fires after the count
 }
 
 test "a timer that's set during a pause is pending once its guest resumes" {
-  var clock = HostClock.new(1000, 0), guest = Guest.new(0, 300), timers = [unused_timer]
+  var clock = HostClock.new(1000, 0), guest = Guest.new(0, 300), timers = [zeroed_timer]
   clock.update(() => 15)
   clock.pause(edit guest, edit timers)
   clock.set_timer(guest, edit timers[0], 100)
@@ -714,7 +713,7 @@ test "a timer that's set during a pause is pending once its guest resumes" {
 }
 
 test "a timer that's set just before a pause doesn't fire during it" {
-  var clock = HostClock.new(1000, 0), guest = Guest.new(0, 300), timers = [unused_timer]
+  var clock = HostClock.new(1000, 0), guest = Guest.new(0, 300), timers = [zeroed_timer]
   clock.update(() => 15)
   clock.set_timer(guest, edit timers[0], 100)
   clock.pause(edit guest, edit timers)
@@ -723,7 +722,7 @@ test "a timer that's set just before a pause doesn't fire during it" {
 }
 
 test "a timer that's set just before its counter is set follows that counter" {
-  var clock = HostClock.new(1000, 0), guest = Guest.new(0, 300), timers = [unused_timer]
+  var clock = HostClock.new(1000, 0), guest = Guest.new(0, 300), timers = [zeroed_timer]
   clock.update(() => 15)
   clock.set_timer(guest, edit timers[0], 100)
   clock.set_guest_counter(edit guest, edit timers, 0)

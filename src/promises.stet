@@ -274,8 +274,7 @@ pub proof fn saving_loses_nothing(clock: HostClock, guest: Guest, timer: Timer) 
 // zeros, and so had none.
 pub proof fn saving_drops_no_deadline(timer: Timer) {
   claim if save_timer(timer) returns saved and restore_timer(saved) returns restored {
-    restored == timer
-      or timer == Timer { is_armed: false, deadline: HostTime { wraps: 0, counter: 0, lead: 0 } }
+    restored == timer or timer == zeroed_timer
   }
 }
 
@@ -451,7 +450,7 @@ pub fn fires_on_time_after_any_calls(
   claim result
 
   var deadline = first_deadline
-  var timers = [Timer { is_armed: false, deadline: HostTime.from_host_ticks(0) }]
+  var timers = [zeroed_timer]
   clock.set_timer(guest, edit timers[0], deadline)
   spec var left: Int = counter.nearest(deadline -% clock.guest_counter(guest))
 

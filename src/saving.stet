@@ -96,7 +96,7 @@ export fn save_timer(timer: Timer) -> SavedTimer fails Refusal {
 
   claim if timer.deadline.is_paused() {
     succeeds
-  } else if timer.is_armed or timer.deadline.host_ticks() != 0 or timer.deadline.lead != 0 {
+  } else if timer != zeroed_timer {
     fails :not_paused
   } else {
     succeeds and result.ahead_high == 0 and result.ahead_low == 0
@@ -106,9 +106,7 @@ export fn save_timer(timer: Timer) -> SavedTimer fails Refusal {
     result.is_armed == if timer.is_armed { 1 } else { 0 }
   }
 
-  // The host may have disarmed it by zeroing it.
-  is_zeroed = timer == Timer { is_armed: false, deadline: HostTime.from_host_ticks(0) }
-  if not timer.deadline.is_paused() and not is_zeroed { fail :not_paused }
+  if not timer.deadline.is_paused() and timer != zeroed_timer { fail :not_paused }
 
   SavedTimer {
     is_armed: if timer.is_armed { 1 } else { 0 },
