@@ -29,7 +29,7 @@ export fn HostClock.next_timer(self, timers: [Timer]) -> Next {
 
   claim match result {
     :idle => every timer in timers { not timer.is_live() }
-    :due(index) => is_earliest(timers, index) and timers[index].deadline.host_ticks() <= @elapsed
+    :due(index) => is_earliest(timers, index) and @is_due(timers[index])
     :pending(alarm) => is_earliest(timers, alarm.index)
       and 0 < timers[alarm.index].deadline.host_ticks() - @elapsed < half_range
       and alarm.counter == shown(timers[alarm.index].deadline.host_ticks())
@@ -39,7 +39,7 @@ export fn HostClock.next_timer(self, timers: [Timer]) -> Next {
 
   // No other timer, whatever its deadline, can keep the host from seeing that one is due.
   claim every timer in timers {
-    if timer.is_live() and timer.deadline.host_ticks() <= @elapsed { result is :due(_) }
+    if @is_due(timer) { result is :due(_) }
   }
 
   index = find_earliest(timers) else return :idle

@@ -99,11 +99,6 @@ pub proof fn guest_sees_it_on_time(
   one_tick_is_under_half_the_range(guest, clock.hz, then.elapsed)
 }
 
-// Even the fastest guest on the slowest host can't jump so far that its counter seems to go back.
-proof fn one_tick_is_under_half_the_range(guest: Guest, host_hz: Hertz, host_ticks: Int) {
-  claim guest.ticks_at(host_ticks, host_hz) - guest.ticks_at(host_ticks - 1, host_hz) < 1 << 63
-}
-
 // A guest's deadlines keep their order on the host, even across a wrap of either counter. Here each
 // is up to half the range ahead of the guest's counter, or less than that behind it.
 pub proof fn deadlines_keep_their_order(
@@ -233,7 +228,7 @@ pub proof fn due_with_no_ticks_left(clock: HostClock, guest: Guest, timers: [Tim
   spec deadline = timers[index].deadline
   spec has_reached = not guest.is_paused() and clock.ticks_left(guest, deadline) <= 0
 
-  claim (timers[index].is_live() and deadline.host_ticks() <= clock.elapsed) == has_reached
+  claim clock.is_due(timers[index]) == has_reached
   claim if clock.next_timer(timers) == :due(index) { has_reached }
   claim if has_reached { clock.next_timer(timers) is :due(_) }
 
@@ -396,45 +391,8 @@ pub fn fires_on_time_after_a_setting(
   proof_only((later.next_timer(timers) == :due(0)) == (was_left <= 0 or has_since))
 }
 
-proof fn in_step_with_what_was_asked(
-  first: HostClock,
-  later: HostClock,
-  guest: Guest,
-  deadline: u64,
-) {
-  require first.runs(guest), later.hz == first.hz, later.elapsed >= first.elapsed
-
-  spec converted = first.convert(guest, deadline)
-
-  claim later.is_in_step(guest, converted)
-  claim later.ticks_left(guest, converted)
-    == first.asked_for(guest, deadline) - guest.ticks_at(later.elapsed, later.hz)
-
-  stays_in_step(first, later, guest, converted)
-}
-
-proof fn only_one_is_nearest(clock: HostClock, guest: Guest, deadline: u64, ahead: Int) {
-  require clock.runs(guest)
-
-  claim if shown(clock.guest_counter(guest) + ahead) == deadline
-      and -half_range < ahead <= half_range {
-    clock.asked_for(guest, deadline) == guest.ticks_at(clock.elapsed, clock.hz) + ahead
-  }
-}
-
 // A call that a host makes on a guest with one timer. Any other may come between two of them.
 pub type Call = update(u64) | set_timer(u64) | pause | resume(u64) | set_counter(u64)
-
-// Whether a timer is true to a guest that has `left` ticks to count until it reaches `deadline`.
-spec fn HostClock.is_true_to(self, guest: Guest, timer: Timer, deadline: u64, left: Int) -> Bool {
-  timer.is_armed
-    and @is_in_step(guest, timer.deadline)
-    and if left > 0 {
-      @ticks_left(guest, timer.deadline) == left and shown(@guest_counter(guest) + left) == deadline
-    } else {
-      @ticks_left(guest, timer.deadline) <= 0
-    }
-}
 
 // A timer is set, and the host then makes any calls in any order, some of which may be refused. The
 // timer is left out just while its guest is paused, and is otherwise due if and only if the counter
@@ -513,10 +471,6 @@ pub fn fires_every_due_timer(clock: HostClock, edit timers: [Timer]) {
   }
 }
 
-spec fn HostClock.is_due(self, timer: Timer) -> Bool {
-  timer.is_live() and timer.deadline.host_ticks() <= @elapsed
-}
-
 // A guest sets a timer, runs on for up to 2^63 seconds, and may be paused. It disarms the timer,
 // sets its counter, and arms the timer again. Whether or not the deadline had been reached, the
 // timer is then true to it, just as if it had been set afterwards.
@@ -551,11 +505,4 @@ pub fn disarmed_keeps_its_deadline(
   prove shown(value + left) == deadline
   timers[0].is_armed = true
   proof_only(clock.is_true_to(guest, timers[0], deadline, counter.nearest(deadline -% value)))
-}
-
-proof fn counts_whole_seconds(guest: Guest, host_hz: Hertz, start: Int, seconds: Int) {
-  spec end = start + seconds * host_hz
-  spec ticks = guest.ticks_at(start, host_hz) + seconds * guest.hz
-
-  claim guest.ticks_at(end, host_hz) == ticks
 }
