@@ -43,41 +43,44 @@ pub fn reads_the_counter_once(edit clock: HostClock, reading: u64) -> Bool {
   reads == 1
 }
 
-// A timer that was set with a zeroed clock or guest never fires, whichever clock is asked.
-pub proof fn zeroed_never_fires(
+// A timer that was set with a zeroed clock or guest never fires, whichever clock is asked. Nor does
+// one that was set for a paused guest, until that's resumed.
+pub fn zeroed_never_fires(
   clock: HostClock,
   guest: Guest,
   deadline: u64,
   later: HostClock,
-  timers: [Timer],
+  edit timers: [Timer],
   index: Size,
 ) {
-  require not clock.runs(guest)
-  require index < timers.size, timers[index].deadline == clock.convert(guest, deadline)
+  require clock.hz == 0 or guest.hz == 0 or guest.is_paused()
+  require index < timers.size
 
   claim later.next_timer(timers) != :due(index)
+
+  clock.set_timer(guest, edit timers[index], deadline)
 }
 
 // A timer never fires before the guest's counter has reached its deadline, whenever the host asks
 // and whatever the other timers are. If the counter has reached it, then some timer is due.
-pub proof fn fires_once_reached(
+pub fn fires_once_reached(
   clock: HostClock,
   guest: Guest,
   deadline: u64,
   later: HostClock,
-  timers: [Timer],
+  edit timers: [Timer],
   index: Size,
 ) {
-  require clock.runs(guest), later.hz == clock.hz
-  require index < timers.size, timers[index].is_armed
-  require timers[index].deadline == clock.convert(guest, deadline)
+  require clock.hz > 0, guest.hz > 0, not guest.is_paused()
+  require later.hz == clock.hz, index < timers.size
 
   spec has_reached = guest.ticks_at(later.elapsed, later.hz) >= clock.asked_for(guest, deadline)
 
   claim if later.next_timer(timers) == :due(index) { has_reached }
   claim if has_reached { later.next_timer(timers) is :due(_) }
 
-  due_once_reached(clock, guest, deadline, later.elapsed)
+  clock.set_timer(guest, edit timers[index], deadline)
+  proof due_once_reached(clock, guest, deadline, later.elapsed)
 }
 
 // A guest that reads its own counter never finds that its timer was early or late. On the tick that
@@ -249,10 +252,7 @@ pub fn paused_is_never_next(
   claim succeeds and result
 
   clock.pause(edit guest, edit timers)
-  if index < timers.size {
-    timers[index] = Timer { is_armed: true, deadline: later.convert(guest, deadline) }
-  }
-
+  if index < timers.size { later.set_timer(guest, edit timers[index], deadline) }
   later.next_timer(timers) == :idle
 }
 
@@ -311,7 +311,8 @@ pub fn fires_on_time_after_a_move(
   spec counted_before =
     guest.ticks_at(from.elapsed, from.hz) - guest.ticks_at(first.elapsed, from.hz)
   deadline = first.guest_counter(guest) +% u64.wrap(ahead)
-  var timers = [Timer { is_armed: true, deadline: first.convert(guest, deadline) }]
+  var timers = [zeroed_timer]
+  first.set_timer(guest, edit timers[0], deadline)
   prove first.ticks_left(guest, timers[0].deadline) == ahead
   proof stays_in_step(first, from, guest, timers[0].deadline)
 
@@ -372,7 +373,8 @@ pub fn fires_on_time_after_a_setting(
   claim succeeds and result
 
   spec was_left = first.asked_for(guest, deadline) - guest.ticks_at(clock.elapsed, clock.hz)
-  var timers = [Timer { is_armed: true, deadline: first.convert(guest, deadline) }]
+  var timers = [zeroed_timer]
+  first.set_timer(guest, edit timers[0], deadline)
   proof in_step_with_what_was_asked(first, clock, guest, deadline)
 
   spec jump = value -% clock.guest_counter(guest)
@@ -487,7 +489,8 @@ pub fn disarmed_keeps_its_deadline(
 
   claim succeeds and result
 
-  var timers = [Timer { is_armed: true, deadline: first.convert(guest, deadline) }]
+  var timers = [zeroed_timer]
+  first.set_timer(guest, edit timers[0], deadline)
   proof in_step_with_what_was_asked(first, clock, guest, deadline)
   proof guest_time_only_rises(guest, clock.hz, clock.elapsed, first.elapsed + (1 << 63) * clock.hz)
   proof counts_whole_seconds(guest, clock.hz, first.elapsed, 1 << 63)
