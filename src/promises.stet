@@ -209,11 +209,7 @@ pub fn catches_up_by_the_time_between(
 pub proof fn stays_in_step(clock: HostClock, later: HostClock, guest: Guest, deadline: HostTime) {
   require clock.is_in_step(guest, deadline), later.hz == clock.hz, later.elapsed >= clock.elapsed
 
-  spec counted = if guest.is_paused() {
-    0
-  } else {
-    guest.ticks_at(later.elapsed, later.hz) - guest.ticks_at(clock.elapsed, clock.hz)
-  }
+  spec counted = later.counted_since(guest, clock.elapsed)
 
   claim later.is_in_step(guest, deadline)
   claim later.ticks_left(guest, deadline) == clock.ticks_left(guest, deadline) - counted
@@ -356,45 +352,15 @@ pub fn setting_gains_and_loses_nothing(
   )
 }
 
-// A guest sets a timer, runs on, and sets its counter. At any later reading, the timer is due if
-// and only if the counter had already reached the deadline, or has since from its new value.
-pub fn fires_on_time_after_a_setting(
-  first: HostClock,
-  clock: HostClock,
-  later: HostClock,
-  edit guest: Guest,
-  deadline: u64,
-  value: u64,
-) -> ProofOnly<Bool> {
-  require first.hz > 0, guest.hz > 0, not guest.is_paused()
-  require clock.hz == first.hz, clock.elapsed >= first.elapsed
-  require later.hz == first.hz, later.elapsed >= clock.elapsed
-
-  claim succeeds and result
-
-  spec was_left = first.asked_for(guest, deadline) - guest.ticks_at(clock.elapsed, clock.hz)
-  var timers = [zeroed_timer]
-  first.set_timer(guest, edit timers[0], deadline)
-  proof in_step_with_what_was_asked(first, clock, guest, deadline)
-
-  spec jump = value -% clock.guest_counter(guest)
-  clock.set_guest_counter(edit guest, edit timers, value)
-
-  spec left = clock.ticks_left(guest, timers[0].deadline)
-  prove is_left_after(true, was_left, jump, guest.hz, left)
-  proof only_one_is_nearest(clock, guest, deadline, left)
-  prove if was_left > 0 { shown(value + left) == deadline } else { left <= 0 }
-
-  proof stays_in_step(clock, later, guest, timers[0].deadline)
-  proof due_with_no_ticks_left(later, guest, timers, 0)
-  proof guest_time_only_rises(guest, clock.hz, clock.elapsed, later.elapsed)
-
-  spec has_since = guest.ticks_at(later.elapsed, later.hz) >= clock.asked_for(guest, deadline)
-  proof_only((later.next_timer(timers) == :due(0)) == (was_left <= 0 or has_since))
-}
-
 // A call that a host makes on a guest with one timer. Any other may come between two of them.
-pub type Call = update(u64) | set_timer(u64) | pause | resume(u64) | set_counter(u64)
+pub type Call =
+  | update(u64)
+  // This stands for as many good readings as it takes to bring the clock to a later time.
+  | run_until(Elapsed)
+  | set_timer(u64)
+  | pause
+  | resume(u64)
+  | set_counter(u64)
 
 // A timer is set, and the host then makes any calls in any order, some of which may be refused. The
 // timer is left out just while its guest is paused, and is otherwise due if and only if the counter
@@ -407,7 +373,7 @@ pub fn fires_on_time_after_any_calls(
 ) -> ProofOnly<Bool> {
   require clock.hz > 0, guest.hz > 0
 
-  claim result
+  claim succeeds and result
 
   var deadline = first_deadline
   var timers = [zeroed_timer]
@@ -417,15 +383,17 @@ pub fn fires_on_time_after_any_calls(
   for call in calls {
     invariant clock.is_true_to(guest, timers[0], deadline, left)
 
+    was = clock
     match call {
       :update(reading) => {
-        was = clock
         clock.update(() => reading) catch _ { continue }
-        proof guest_time_only_rises(guest, clock.hz, was.elapsed, clock.elapsed)
-        if not guest.is_paused() {
-          spec left -= guest.ticks_at(clock.elapsed, clock.hz)
-            - guest.ticks_at(was.elapsed, clock.hz)
-        }
+        proof stays_in_step(was, clock, guest, timers[0].deadline)
+        spec left -= clock.counted_since(guest, was.elapsed)
+      }
+      :run_until(time) => {
+        clock.elapsed = max(clock.elapsed, time)
+        proof stays_in_step(was, clock, guest, timers[0].deadline)
+        spec left -= clock.counted_since(guest, was.elapsed)
       }
       :set_timer(value) => {
         deadline = value
@@ -438,12 +406,10 @@ pub fn fires_on_time_after_any_calls(
       }
       :resume(catch_up) => {
         clock.resume(edit guest, edit timers, catch_up) catch _ { continue }
-        spec start = clock.elapsed - catch_up
-        proof guest_time_only_rises(guest, clock.hz, start, clock.elapsed)
-        spec left -= guest.ticks_at(clock.elapsed, clock.hz) - guest.ticks_at(start, clock.hz)
+        spec left -= clock.counted_since(guest, clock.elapsed - catch_up)
       }
       :set_counter(value) => {
-        clock.set_guest_counter(edit guest, edit timers, value) catch _ { continue }
+        clock.set_guest_counter(edit guest, edit timers, value)
         spec left = if left > 0 { counter.nearest(deadline -% value) } else { left }
         prove clock.is_true_to(guest, timers[0], deadline, left)
       }

@@ -21,6 +21,15 @@ spec fn Guest.phase_at(self, host_ticks: Int, host_hz: Hertz) -> Int {
   (host_ticks * @hz + @phase).floor_mod(host_hz)
 }
 
+// How many ticks the guest has counted since an earlier time on the host.
+spec fn HostClock.counted_since(self, guest: Guest, start: Int) -> Int {
+  require not @is_zeroed(guest)
+
+  claim if start <= @elapsed { result >= 0 }
+
+  if guest.is_paused() { 0 } else { guest.ticks_at(@elapsed, @hz) - guest.ticks_at(start, @hz) }
+}
+
 // The guest's time that a deadline stands for. Its counter shows that value once in each wrap, and
 // this is the nearest such time. A tie goes to the future, so that the timer can't be early.
 spec fn HostClock.asked_for(self, guest: Guest, deadline: u64) -> Int {
