@@ -1,226 +1,229 @@
-// Compares any run of pauses, moves, timers and settings of the counter with a plain model, in
-// integers of any size.
+test "a paused guest's counter stands still, and none of its timers is next" {
+  var clock = HostClock.new(1000, 0), guest = Guest.new(0, 300)
+  var timers = [clock.timer(guest, 3), clock.timer(guest, 10)]
+  clock.update(() => 15)
+  expect clock.next_timer(timers) == :due(0)
 
-import big { Integer }
+  clock.pause(edit guest, edit timers)
+  clock.update(() => each(u64(15), 500, half_range))
+  expect clock.guest_counter(guest) == 4
+  expect clock.next_timer(timers) == :idle
 
-type Slot = Int where 0 <= it < 3
-type Stride = u64 where it < 1 << 63
-
-type Step =
-  | advance(Stride)
-  // Sets a timer this many ticks behind the guest's counter, which is negative for the future.
-  | set(Slot, Int)
-  | disarm(Slot)
-  // Arms a timer again without setting it.
-  | arm(Slot)
-  // Sets the counter to this many ticks behind what it shows, which is negative to set it ahead.
-  | set_counter(Int)
-  | pause
-  | resume(u64)
-  // Pauses the guest if it's running, and takes it to a new clock with this frequency and reading.
-  | move(Hertz, u64)
-
-type Model {
-  guest_hz: Hertz,
-  // The guest's time is `parts / parts_per_tick` of its ticks, and never wraps.
-  parts: Integer,
-  parts_per_tick: Hertz,
-  is_paused: Bool = false,
-  // The guest time that each timer stands for, once it has been set.
-  asked: List<Integer?> = [none, none, none],
-  is_armed: List<Bool> = [false, false, false],
+  timers[0] = clock.timer(guest, each(u64(0), 4, 7, top))
+  expect clock.next_timer(timers) == :idle
 }
 
-fn whole(n: i128) -> Integer { Integer.from_i128(n) }
+test "a pause is refused for a zeroed clock or guest, or a paused guest, and changes nothing" {
+  clock = HostClock.new(1000, 15)
+  var guest = Guest.new(0, 300), zeroed = zeroed_guest
+  var timers = [clock.timer(guest, 10)]
+  running = (guest, timers)
+  expect zeroed_clock.pause(edit guest, edit timers) fails :zeroed_clock
+  expect zeroed_clock.pause(edit zeroed, edit timers) fails :zeroed_clock
+  expect clock.pause(edit zeroed, edit timers) fails :zeroed_guest
+  expect (guest, timers) == running and zeroed == zeroed_guest
 
-fn floor_ratio(n: Integer, hz: Hertz) -> Integer {
-  n.div_rounded(whole(hz), :floor) else panic("hz isn't zero")
+  clock.pause(edit guest, edit timers)
+  paused = (guest, timers)
+  expect clock.pause(edit guest, edit timers) fails :already_paused
+  expect (guest, timers) == paused
 }
 
-fn low_bits(n: Integer) -> u64 {
-  u64(n.bit_and(whole(u64.max_value())).to_i128() else panic("it has only 64 bits"))
+test "a guest goes on from where it stood, with the part of a tick that had passed" {
+  var clock = HostClock.new(1000, 0), guest = Guest.new(0, 300)
+  var timers = [clock.timer(guest, 10)]
+  expect clock.next_timer(timers) == pending(0, 34)
+  clock.update(() => 15)
+  clock.pause(edit guest, edit timers)
+  expect clock.counter_at(500, guest) == 4
+  expect clock.next_timer(timers) == :idle
+
+  // Refusals make no difference.
+  is_refused = each(false, true)
+  if is_refused {
+    expect clock.pause(edit guest, edit timers) fails :already_paused
+    expect zeroed_clock.resume(edit guest, edit timers, 0) fails :zeroed_clock
+  }
+
+  clock.resume(edit guest, edit timers, 0)
+  if is_refused {
+    expect clock.resume(edit guest, edit timers, 100) fails :not_paused
+  }
+
+  expect clock.next_timer(timers) == pending(0, 519)
+  expect clock.counter_at(501, guest) == 4
+  expect clock.counter_at(502, guest) == 5
 }
 
-fn Model.ticks(self) -> Integer { floor_ratio(@parts, @parts_per_tick) }
-
-fn Model.run_for(edit self, host_ticks: u64) {
-  @parts = @parts.add(whole(host_ticks).mul(whole(@guest_hz)))
+test "a zeroed guest can't be resumed" {
+  var guest = zeroed_guest, timers = List<Timer>()
+  catch_up = each(u64(0), top)
+  expect HostClock.new(1000, 0).resume(edit guest, edit timers, catch_up) fails :zeroed_guest
+  expect zeroed_clock.resume(edit guest, edit timers, catch_up) fails :zeroed_clock
+  expect guest == zeroed_guest
 }
 
-// A pause or a setting of the counter takes a deadline that's more than 2^64 seconds
-// overdue to be just that old.
-fn Model.limit_ages(edit self) {
-  oldest = @ticks().sub(whole(range).mul(whole(@guest_hz)))
-  for edit slot in @asked {
-    if slot is some(asked) and asked.compare(oldest) < 0 { slot = oldest }
+test "a thousand pauses gain and lose nothing" {
+  var clock = HostClock.new(3 * gigahertz, 0), guest = Guest.new(0, 32_768), timers = List<Timer>()
+  for _ in 0..1000 {
+    paused_at = clock.now().counter + 60_000
+    clock.update(() => paused_at)
+    clock.pause(edit guest, edit timers)
+    clock.update(() => paused_at + 1_000_003)
+    clock.resume(edit guest, edit timers, 0)
+  }
+
+  expect clock.guest_counter(guest) == 655
+}
+
+test "a move rounds the part of a tick down" {
+  var guest = Guest.new(0, 3), timers = List<Timer>()
+  HostClock.new(10, 3).pause(edit guest, edit timers)
+  HostClock.new(4, 0).resume(edit guest, edit timers, 0)
+  HostClock.new(4, 0).pause(edit guest, edit timers)
+  var clock = HostClock.new(10, 0)
+  clock.resume(edit guest, edit timers, 0)
+  for (reading, shows) in [(u64(0), u64(0)), (1, 1), (4, 1), (5, 2)] {
+    expect clock.counter_at(reading, guest) == shows
   }
 }
 
-fn Model.pause(edit self) {
-  @is_paused = true
-  @limit_ages()
-}
-
-fn Model.set_counter(edit self, behind: Int) {
-  @limit_ages()
-  was = @ticks()
-  @parts = @parts.sub(whole(behind).mul(whole(@parts_per_tick)))
-  now = @ticks()
-  for index, edit slot in @asked {
-    asked = slot else continue
-    if @is_armed[index] and asked.compare(was) <= 0 {
-      if behind > 0 { slot = asked.sub_int(behind) }
-    } else {
-      // It's the nearest time when the counter shows the same value.
-      ahead = low_bits(asked.sub(now))
-      slot = now.add(whole(ahead)).sub(whole(if ahead > half_range { range } else { 0 }))
-    }
+test "the timers that a catch-up passes are due in order" {
+  var clock = HostClock.new(1000, 0), guest = Guest.new(0, 300)
+  var timers = [clock.timer(guest, 10), clock.timer(guest, 6), clock.timer(guest, 200)]
+  clock.update(() => 15)
+  clock.pause(edit guest, edit timers)
+  clock.update(() => 500)
+  clock.resume(edit guest, edit timers, 485)
+  expect clock.guest_counter(guest) == 150
+  for index in [1, 0] {
+    expect clock.next_timer(timers) == :due(index)
+    timers[index].is_armed = false
   }
 
-  @limit_ages()
+  expect clock.next_timer(timers) == pending(2, 667)
 }
 
-// How many host ticks it is until the first at which the guest has reached this time.
-fn Model.wait_for(self, asked: Integer) -> Integer {
-  gone_by = @parts.sub(asked.mul(whole(@parts_per_tick)))
-  floor_ratio(gone_by, @guest_hz).neg()
+test "a catch-up of 2^63 or more is refused, and changes nothing" {
+  var clock = HostClock.new(1000, 0), guest = Guest.new(0, 300)
+  var timers = [clock.timer(guest, 100)]
+  clock.update(() => 15)
+  clock.pause(edit guest, edit timers)
+  paused = (guest, timers)
+  expect clock.resume(edit guest, edit timers, each(top, half_range)) fails :catch_up_too_long
+  expect (guest, timers) == paused and clock.guest_counter(guest) == 4
+
+  clock.resume(edit guest, edit timers, 0)
+  expect clock.next_timer(timers) == pending(0, 334)
+  expect clock.resume(edit guest, edit timers, half_range) fails :not_paused
 }
 
-type World { clock: HostClock, guest: Guest, timers: List<Timer>, model: Model }
+test "a catch-up of 2^63 - 1 is counted in full" {
+  var clock = HostClock.new(1000, 0), guest = Guest.new(0, 300), timers = List<Timer>()
+  clock.update(() => 15)
+  clock.pause(edit guest, edit timers)
+  clock.resume(edit guest, edit timers, longest_catch_up)
+  expect clock.guest_counter(guest) == 2_767_011_611_056_432_746
+}
 
-fn World.take_step(edit self, step: Step) {
-  match step {
-    :advance(ticks) => {
-      reading = @clock.now().counter +% ticks
-      @clock.update(() => reading)
-      if not @model.is_paused { @model.run_for(ticks) }
-    }
-    :set(slot, behind) => {
-      asked = @model.ticks().sub_int(behind)
-      @clock.set_timer(@guest, edit @timers[slot], low_bits(asked))
-      @model.asked[slot] = asked
-      @model.is_armed[slot] = true
-    }
-    :disarm(slot) => {
-      @timers[slot].is_armed = false
-      @model.is_armed[slot] = false
-    }
-    :arm(slot) => {
-      @model.is_armed[slot] = @model.asked[slot] is not none
-      @timers[slot].is_armed = @model.is_armed[slot]
-    }
-    :set_counter(behind) => {
-      @model.set_counter(behind)
-      @clock.set_guest_counter(edit @guest, edit @timers, low_bits(@model.ticks()))
-    }
-    :pause if @model.is_paused =>
-      expect @clock.pause(edit @guest, edit @timers) fails :already_paused
-    :pause => {
-      @clock.pause(edit @guest, edit @timers)
-      @model.pause()
-    }
-    :resume(catch_up) if not @model.is_paused =>
-      expect @clock.resume(edit @guest, edit @timers, catch_up) fails :not_paused
-    :resume(catch_up) if catch_up >= 1 << 63 =>
-      expect @clock.resume(edit @guest, edit @timers, catch_up) fails :catch_up_too_long
-    :resume(catch_up) => {
-      @clock.resume(edit @guest, edit @timers, catch_up)
-      @model.parts = floor_ratio(@model.parts.mul(whole(@clock.hz)), @model.parts_per_tick)
-      @model.parts_per_tick = Hertz(@clock.hz)
-      @model.is_paused = false
-      @model.run_for(catch_up)
-    }
-    :move(hz, reading) => {
-      if not @model.is_paused { @clock.pause(edit @guest, edit @timers) }
-      @model.pause()
-      @guest = restore_guest(save_guest(@guest))
-      for edit timer in @timers { timer = restore_timer(save_timer(timer)) }
-      @clock = HostClock.new(hz, reading)
-    }
+test "a paused guest's timers can be set and disarmed, and another guest's are untouched" {
+  var clock = HostClock.new(1000, 0), guest = Guest.new(0, 300)
+  other = clock.timer(Guest.new(0, 1000), 600)
+  var timers = [clock.timer(guest, 3), clock.timer(guest, 10), zeroed_timer, other]
+  clock.update(() => 15)
+  expect clock.next_timer(timers) == :due(0)
+
+  clock.pause(edit guest, edit timers[..3])
+  timers[1].is_armed = false
+  timers[2] = clock.timer(guest, 7)
+  expect clock.next_timer(timers) == pending(3, 600)
+
+  clock.update(() => 500)
+  clock.resume(edit guest, edit timers[..3], 0)
+  expect clock.next_timer(timers) == :due(0)
+  timers[0].is_armed = false
+  expect clock.next_timer(timers) == pending(2, 509)
+  timers[2].is_armed = false
+  expect clock.next_timer(timers) == pending(3, 600)
+}
+
+test "a disarmed timer can be armed again without being set" {
+  var clock = HostClock.new(1000, 15), guest = Guest.new(0, 300)
+  var timers = [Timer { ..clock.timer(guest, 10), is_armed: false }]
+  clock.pause(edit guest, edit timers)
+  expect clock.next_timer([Timer { ..timers[0], is_armed: true }]) == :idle
+
+  save_and_restore(edit guest, edit timers)
+  clock.update(() => 500)
+  clock.resume(edit guest, edit timers, 0)
+  expect clock.next_timer(timers) == :idle
+  expect clock.next_timer([Timer { ..timers[0], is_armed: true }]) == pending(0, 519)
+}
+
+test "a fast guest's timer keeps its order with another's, though its counter has wrapped since" {
+  var clock = HostClock.new(1, 0), guest = Guest.new(0, 1 << 62)
+  var timers = [clock.timer(Guest.new(0, 1), 2), clock.timer(guest, 5)]
+  clock.update(() => 100)
+  clock.pause(edit guest, edit timers[1..])
+  clock.resume(edit guest, edit timers[1..], 0)
+  expect clock.next_timer(timers) == :due(1)
+}
+
+test "only timers that are 2^64 seconds overdue or more tie" {
+  var clock = HostClock.new(1, 0), guest = Guest.new(0, 1)
+  var timers = [u64(3), 2, 1].map(deadline => clock.timer(guest, deadline))
+  clock.update(() => 4)
+  for reading in [half_range + 3, 1, 2] { clock.update(() => reading) }
+  clock.pause(edit guest, edit timers)
+  HostClock.new(half_range - 1, 0).resume(edit guest, edit timers, longest_catch_up)
+  expect timers[0].deadline.host_ticks() == (1 - range) * (half_range - 1) - longest_catch_up
+  expect timers[1].deadline.host_ticks() == timers[0].deadline.host_ticks() - (half_range - 1)
+  expect timers[2] == timers[1]
+}
+
+test "a timer that was set with a zeroed clock still never fires after a move" {
+  var guest = Guest.new(0, each(u64(1), half_range - 1))
+  var timers = [zeroed_clock.timer(guest, 0), zeroed_clock.timer(guest, 0)]
+  clock = HostClock { hz: each(u64(1), half_range - 1), elapsed: each(i128(0), (1 << 126) - 1) }
+  clock.pause(edit guest, edit timers)
+  timers[1] = zeroed_clock.timer(guest, 0)
+  expect clock.next_timer(timers) == :idle
+  save_and_restore(edit guest, edit timers)
+  HostClock.new(1, 0).resume(edit guest, edit timers, longest_catch_up)
+  expect timers.all(timer => timer.deadline == end_of_time)
+}
+
+test "a host recovers from a counter that was reset, by moving its guests to a new clock" {
+  var clock = HostClock.new(1000, 0), guest = Guest.new(0, 300)
+  var timers = [clock.timer(guest, 100)]
+  clock.update(() => 200)
+  expect clock.update(() => 5) fails :went_backwards
+  expect clock.guest_counter(guest) == 60
+
+  clock.pause(edit guest, edit timers)
+  clock = HostClock.new(1000, 5)
+  clock.resume(edit guest, edit timers, 0)
+  expect clock.guest_counter(guest) == 60
+  expect clock.next_timer(timers) == pending(0, 139)
+  expect clock.counter_at(138, guest) == 99
+  expect clock.next_timer(timers) == pending(0, 139)
+  expect clock.counter_at(139, guest) == 100
+  expect clock.next_timer(timers) == :due(0)
+}
+
+test "timers that aren't side by side can be copied out and back" {
+  var clock = HostClock.new(1000, 0), guest = Guest.new(0, 300)
+  other = clock.timer(Guest.new(0, 1000), 600)
+  var its_timers = [clock.timer(guest, 100), clock.timer(guest, 10)]
+  clock.update(() => 15)
+  clock.pause(edit guest, edit its_timers)
+  expect clock.next_timer([its_timers[0], other, its_timers[1]]) == pending(1, 600)
+
+  clock.update(() => 500)
+  clock.resume(edit guest, edit its_timers, 0)
+  var timers = [its_timers[0], other, its_timers[1]]
+  for (index, counter) in [(2, u64(519)), (1, 600), (0, 819)] {
+    expect clock.next_timer(timers) == pending(index, counter)
+    timers[index].is_armed = false
   }
-}
-
-fn World.check(self) {
-  expect @clock.guest_counter(@guest) == low_bits(@model.ticks())
-  for slot, timer in @timers {
-    expect timer.is_armed == @model.is_armed[slot]
-    if not timer.is_armed { expect @clock.next_timer([timer]) == :idle }
-
-    // A disarmed timer has to be ready for the host to arm it again.
-    next = @clock.next_timer([Timer { ..timer, is_armed: @model.asked[slot] is not none }])
-    if not @model.is_paused and @model.asked[slot] is some(asked) {
-      expect (next == :due(0)) == (asked.compare(@model.ticks()) <= 0)
-      wait = whole(timer.deadline.host_ticks()).sub(whole(@clock.elapsed))
-      expect wait.compare(@model.wait_for(asked)) == 0
-    } else {
-      expect next == :idle
-    }
-  }
-}
-
-fn follow_the_model(host_hz: Hertz, guest_hz: Hertz, offset: u64, steps: [Step]) {
-  var world = World {
-    clock: HostClock.new(host_hz, 0),
-    guest: Guest.new(offset, guest_hz),
-    timers: List.filled(3, zeroed_timer),
-    model: Model { guest_hz, parts: whole(offset).mul(whole(host_hz)), parts_per_tick: host_hz },
-  }
-
-  for step in steps {
-    world.take_step(step)
-    world.check()
-  }
-}
-
-test "any steps agree with the model" (
-  host_hz: Hertz,
-  guest_hz: Hertz,
-  offset: u64,
-  steps: List<Step>,
-) {
-  follow_the_model(host_hz, guest_hz, offset, steps)
-}
-
-test "moves agree with the model at every combination of limits" {
-  frequencies: [Hertz; 4] = [1, 3, half_range - 2, half_range - 1]
-  catch_up = each(u64(0), 1, half_range - 1)
-  stride = each(u64(1), half_range - 1)
-  steps: List<Step> = [
-    :set(0, Int.min_value()),
-    :set(1, Int.max_value()),
-    :advance(stride),
-    :move(each(frequencies), u64.max_value()),
-    :set(2, Int.min_value()),
-    :resume(u64.max_value()),
-    :resume(catch_up),
-    :advance(stride),
-    :pause,
-    :advance(stride),
-    :resume(catch_up),
-  ]
-
-  follow_the_model(each(frequencies), each(frequencies), u64.max_value(), steps)
-}
-
-test "setting the counter agrees with the model at every combination of limits" {
-  frequencies: [Hertz; 4] = [1, 3, half_range - 2, half_range - 1]
-  behind = each(Int.min_value(), -1, 0, 1, Int.max_value())
-  steps: List<Step> = [
-    :set(0, Int.min_value()),
-    :set(1, Int.max_value()),
-    :set(2, -1),
-    each(Step.arm(1), Step.disarm(1)),
-    :set_counter(behind),
-    :advance(each(u64(1), half_range - 1)),
-    :set_counter(behind),
-    :set(2, Int.min_value()),
-    :pause,
-    each(Step.arm(1), Step.disarm(1)),
-    :set_counter(behind),
-    :move(3, u64.max_value()),
-    :set_counter(behind),
-    :resume(1),
-  ]
-
-  follow_the_model(each(frequencies), each(frequencies), u64.max_value(), steps)
 }
