@@ -20,14 +20,42 @@ fn HostClock.timer(self, guest: Guest, deadline: u64) -> Timer {
 
 fn pending(index: Size, counter: u64) -> Next { :pending(Alarm { index, counter }) }
 
-fn HostClock.counter_at(edit self, reading: u64, guest: Guest) -> u64 {
-  @update(() => reading)
-  @guest_counter(guest)
+// A host with one guest and its timers, so that a test needn't pass them to every call.
+type Rig { clock: HostClock, guest: Guest, timers: List<Timer> }
+
+// Sets a timer for each of these deadlines.
+fn Rig.new(clock: HostClock, guest: Guest, deadlines: [u64]) -> Rig {
+  Rig { clock, guest, timers: deadlines.map(deadline => clock.timer(guest, deadline)) }
 }
 
-fn save_and_restore(edit guest: Guest, edit timers: [Timer]) {
-  guest = restore_guest(save_guest(guest))
-  for edit timer in timers { timer = restore_timer(save_timer(timer)) }
+// The host runs at 1000 Hz, and its clock is made at `reading`. The guest runs at 300 Hz with
+// offset 0, so at reading 15 its counter shows 4, and is half way to 5.
+fn usual_rig(deadlines: [u64], reading: u64 = 0) -> Rig {
+  Rig(HostClock.new(1000, reading), Guest.new(0, 300), deadlines)
+}
+
+fn Rig.update(edit self, reading: u64) { @clock.update(() => reading) }
+fn Rig.counter(self) -> u64 { @clock.guest_counter(@guest) }
+fn Rig.next(self) -> Next { @clock.next_timer(@timers) }
+fn Rig.pause(edit self) { @clock.pause(edit @guest, edit @timers) }
+fn Rig.resume(edit self, catch_up: u64 = 0) { @clock.resume(edit @guest, edit @timers, catch_up) }
+
+fn Rig.set_timer(edit self, index: Size, deadline: u64) {
+  @clock.set_timer(@guest, edit @timers[index], deadline)
+}
+
+fn Rig.set_counter(edit self, value: u64) {
+  @clock.set_guest_counter(edit @guest, edit @timers, value)
+}
+
+fn Rig.counter_at(edit self, reading: u64) -> u64 {
+  @update(reading)
+  @counter()
+}
+
+fn Rig.save_and_restore(edit self) {
+  @guest = restore_guest(save_guest(@guest))
+  for edit timer in @timers { timer = restore_timer(save_timer(timer)) }
 }
 
 // The model is of those that `new` makes. Zeroed ones have their own tests.
@@ -127,70 +155,67 @@ fn Model.wait_for(self, asked: Integer) -> Integer {
   floor_ratio(gone_by, @guest_hz).neg()
 }
 
-type World { clock: HostClock, guest: Guest, timers: List<Timer>, model: Model }
+type World { rig: Rig, model: Model }
 
 fn World.take_step(edit self, step: Step) {
   match step {
     :advance(ticks) => {
-      reading = @clock.now().counter +% ticks
-      @clock.update(() => reading)
+      @rig.update(@rig.clock.now().counter +% ticks)
       if not @model.is_paused { @model.run_for(ticks) }
     }
     :set(slot, behind) => {
       asked = @model.ticks().sub_int(behind)
-      @clock.set_timer(@guest, edit @timers[slot], low_bits(asked))
+      @rig.set_timer(slot, low_bits(asked))
       @model.asked[slot] = asked
       @model.is_armed[slot] = true
     }
     :disarm(slot) => {
-      @timers[slot].is_armed = false
+      @rig.timers[slot].is_armed = false
       @model.is_armed[slot] = false
     }
     :arm(slot) => {
       @model.is_armed[slot] = @model.asked[slot] is not none
-      @timers[slot].is_armed = @model.is_armed[slot]
+      @rig.timers[slot].is_armed = @model.is_armed[slot]
     }
     :set_counter(behind) => {
       @model.set_counter(behind)
-      @clock.set_guest_counter(edit @guest, edit @timers, low_bits(@model.ticks()))
+      @rig.set_counter(low_bits(@model.ticks()))
     }
-    :pause if @model.is_paused =>
-      expect @clock.pause(edit @guest, edit @timers) fails :already_paused
+    :pause if @model.is_paused => expect @rig.pause() fails :already_paused
     :pause => {
-      @clock.pause(edit @guest, edit @timers)
+      @rig.pause()
       @model.pause()
     }
-    :resume(catch_up) if not @model.is_paused =>
-      expect @clock.resume(edit @guest, edit @timers, catch_up) fails :not_paused
+    :resume(catch_up) if not @model.is_paused => expect @rig.resume(catch_up) fails :not_paused
     :resume(catch_up) if catch_up >= 1 << 63 =>
-      expect @clock.resume(edit @guest, edit @timers, catch_up) fails :catch_up_too_long
+      expect @rig.resume(catch_up) fails :catch_up_too_long
     :resume(catch_up) => {
-      @clock.resume(edit @guest, edit @timers, catch_up)
-      @model.parts = floor_ratio(@model.parts.mul(whole(@clock.hz)), @model.parts_per_tick)
-      @model.parts_per_tick = Hertz(@clock.hz)
+      @rig.resume(catch_up)
+      @model.parts = floor_ratio(@model.parts.mul(whole(@rig.clock.hz)), @model.parts_per_tick)
+      @model.parts_per_tick = Hertz(@rig.clock.hz)
       @model.is_paused = false
       @model.run_for(catch_up)
     }
     :move(hz, reading) => {
-      if not @model.is_paused { @clock.pause(edit @guest, edit @timers) }
+      if not @model.is_paused { @rig.pause() }
       @model.pause()
-      save_and_restore(edit @guest, edit @timers)
-      @clock = HostClock.new(hz, reading)
+      @rig.save_and_restore()
+      @rig.clock = HostClock.new(hz, reading)
     }
   }
 }
 
 fn World.check(self) {
-  expect @clock.guest_counter(@guest) == low_bits(@model.ticks())
-  for slot, timer in @timers {
+  expect @rig.counter() == low_bits(@model.ticks())
+  for slot, timer in @rig.timers {
     expect timer.is_armed == @model.is_armed[slot]
-    if not timer.is_armed { expect @clock.next_timer([timer]) == :idle }
+    if not timer.is_armed { expect @rig.clock.next_timer([timer]) == :idle }
 
     // A disarmed timer has to be ready for the host to arm it again.
-    next = @clock.next_timer([Timer { ..timer, is_armed: @model.asked[slot] is not none }])
+    next = @rig.clock.next_timer([Timer { ..timer, is_armed: @model.asked[slot] is not none }])
     if not @model.is_paused and @model.asked[slot] is some(asked) {
       expect (next == :due(0)) == (asked.compare(@model.ticks()) <= 0)
-      wait = whole(timer.deadline.host_ticks()).sub(whole(@clock.elapsed))
+      wait = whole(timer.deadline.host_ticks()).sub(whole(@rig.clock.elapsed))
       expect wait.compare(@model.wait_for(asked)) == 0
     } else {
       expect next == :idle
@@ -200,9 +225,11 @@ fn World.check(self) {
 
 fn follow_the_model(host_hz: Hertz, guest_hz: Hertz, offset: u64, steps: [Step]) {
   var world = World {
-    clock: HostClock.new(host_hz, 0),
-    guest: Guest.new(offset, guest_hz),
-    timers: List.filled(3, zeroed_timer),
+    rig: Rig {
+      clock: HostClock.new(host_hz, 0),
+      guest: Guest.new(offset, guest_hz),
+      timers: List.filled(3, zeroed_timer),
+    },
     model: Model { guest_hz, parts: whole(offset).mul(whole(host_hz)), parts_per_tick: host_hz },
   }
 

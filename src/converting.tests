@@ -78,36 +78,38 @@ test "setting a timer is converting, storing and arming, whatever it held" (
 }
 
 test "all ones is an ordinary deadline" {
-  var clock = HostClock.new(1000, 0), guest = Guest.new(0, 300)
-  var timers = [clock.timer(guest, top)]
-  expect clock.next_timer(timers) == :due(0)
-  clock.set_guest_counter(edit guest, edit timers, top - 9)
-  clock.set_timer(guest, edit timers[0], top)
-  expect clock.next_timer(timers) == pending(0, 30)
+  var rig = usual_rig([top])
+  expect rig.next() == :due(0)
+  rig.set_counter(top - 9)
+  rig.set_timer(0, top)
+  expect rig.next() == pending(0, 30)
 }
 
 test "a timer that's set during a pause is pending once its guest resumes" {
-  var clock = HostClock.new(1000, 0), guest = Guest.new(0, 300), timers = [zeroed_timer]
-  clock.update(() => 15)
-  clock.pause(edit guest, edit timers)
-  clock.set_timer(guest, edit timers[0], 100)
-  clock.resume(edit guest, edit timers, 0)
-  expect clock.next_timer(timers) == pending(0, 334)
+  var rig = usual_rig([])
+  rig.timers.push(zeroed_timer)
+  rig.update(15)
+  rig.pause()
+  rig.set_timer(0, 100)
+  rig.resume()
+  expect rig.next() == pending(0, 334)
 }
 
 test "a timer that's set just before a pause doesn't fire during it" {
-  var clock = HostClock.new(1000, 0), guest = Guest.new(0, 300), timers = [zeroed_timer]
-  clock.update(() => 15)
-  clock.set_timer(guest, edit timers[0], 100)
-  clock.pause(edit guest, edit timers)
-  clock.update(() => 334)
-  expect clock.next_timer(timers) == :idle
+  var rig = usual_rig([])
+  rig.timers.push(zeroed_timer)
+  rig.update(15)
+  rig.set_timer(0, 100)
+  rig.pause()
+  rig.update(334)
+  expect rig.next() == :idle
 }
 
 test "a timer that's set just before its counter is set follows that counter" {
-  var clock = HostClock.new(1000, 0), guest = Guest.new(0, 300), timers = [zeroed_timer]
-  clock.update(() => 15)
-  clock.set_timer(guest, edit timers[0], 100)
-  clock.set_guest_counter(edit guest, edit timers, 0)
-  expect clock.next_timer(timers) == pending(0, 347)
+  var rig = usual_rig([])
+  rig.timers.push(zeroed_timer)
+  rig.update(15)
+  rig.set_timer(0, 100)
+  rig.set_counter(0)
+  expect rig.next() == pending(0, 347)
 }
