@@ -39,18 +39,17 @@ if grep -E '%([xyz]?mm[0-9]|st)' dist/deadlines.s; then
   exit 1
 fi
 
-# The tests call every export, so this covers the header's inline functions too.
-cc $flags $hypervisor_flags hosts/c/tests.c dist/deadlines.o -pthread -o dist/tests
-dist/tests
-
 # A constructor chooses the code for this processor. A hypervisor may not run constructors, and then
 # it gets the code for the oldest processors, so that's tested too.
 objcopy -R '.init_array*' dist/deadlines.o dist/deadlines_oldest.o
-cc $flags $hypervisor_flags hosts/c/tests.c dist/deadlines_oldest.o -pthread -o dist/tests_oldest
-dist/tests_oldest
 
-cc $flags hosts/c/trap_tests.c dist/deadlines.o -o dist/trap_tests
-dist/trap_tests
+# The tests call every export, so this covers the header's inline functions too.
+for name in tests random_tests trap_tests; do
+  for library in deadlines deadlines_oldest; do
+    cc $flags $hypervisor_flags hosts/c/$name.c dist/$library.o -pthread -o dist/$name
+    dist/$name
+  done
+done
 
 cc $flags hosts/c/demo.c dist/deadlines.o -o dist/demo
 dist/demo > dist/demo.txt

@@ -211,18 +211,6 @@ static void test_limits(void) {
 // Gives a number from 1 to 2^63 - 1, with any count of bits.
 static uint64_t random_size(void) { return 1 + random_below((HALF_RANGE - 1) >> random_below(63)); }
 
-static void test_random_deadlines(void) {
-  for (int i = 0; i < 1000; i++) {
-    Host host = new_host(random_size(), random_below(UINT64_MAX));
-    for (int step = 0; step < 500; step++) {
-      move_to(&host, host.ticks + random_size());
-      Guest guest = new_guest(random_below(UINT64_MAX), random_size());
-      check_deadline(&host, &guest, random_size());
-      check_deadline(&host, &guest, -(__int128)random_size());
-    }
-  }
-}
-
 static void test_distant_deadline(void) {
   Host host = new_host(3 * GHZ, 1000);
   Guest guest = new_guest(0, 32768);
@@ -427,84 +415,6 @@ static void check_mover(const Host *host, const Mover *guest, const deadlines_Ti
   if (guest->is_paused || ahead < -(__int128)HALF_RANGE) return;
   __int128 distance = ahead * host->hz - guest->phase, wait = distance / guest->hz + (distance % guest->hz > 0);
   CHECK(ticks_of(timer->deadline) == host->ticks + wait);
-}
-
-// Gives a number from 1 to 2^63 - 1, which is often at one of those limits.
-static uint64_t edgy_size(void) {
-  return random_below(3) ? random_size() : random_below(2) ? 1 + random_below(2) : HALF_RANGE - 1 - random_below(2);
-}
-
-static void test_random_moves(void) {
-  for (int i = 0; i < 1000; i++) {
-    Host host = new_host(edgy_size(), random_below(UINT64_MAX));
-    Mover guest = new_mover(&host, random_below(UINT64_MAX), edgy_size());
-    deadlines_Timer timer = set_ahead(&host, &guest, edgy_size());
-    for (int step = 0; step < 200; step++) {
-      uint64_t ticks = edgy_size();
-      move_to(&host, host.ticks + ticks);
-      run_for(&guest, ticks);
-      check_mover(&host, &guest, &timer);
-
-      pause_guest(&host, &guest, &timer, 1);
-      if (random_below(4) == 0) timer = set_ahead(&host, &guest, (__int128)HALF_RANGE - random_below(UINT64_MAX));
-      move_to(&host, host.ticks + random_size());
-      check_mover(&host, &guest, &timer);
-
-      save_and_restore(&guest, &timer, 1);
-      if (random_below(2)) host = new_host(edgy_size(), random_below(UINT64_MAX));
-      resume_guest(&host, &guest, &timer, 1, random_below(2) * edgy_size());
-      check_mover(&host, &guest, &timer);
-      if (is_due(&guest)) timer = set_ahead(&host, &guest, edgy_size() + 1);
-    }
-  }
-}
-
-static void test_random_counter_values(void) {
-  for (int i = 0; i < 1000; i++) {
-    Host host = new_host(edgy_size(), random_below(UINT64_MAX));
-    Mover guest = new_mover(&host, random_below(UINT64_MAX), edgy_size());
-    deadlines_Timer timer = set_ahead(&host, &guest, edgy_size());
-    for (int step = 0; step < 200; step++) {
-      uint64_t ticks = edgy_size();
-      move_to(&host, host.ticks + ticks);
-      run_for(&guest, ticks);
-      if (is_due(&guest) && random_below(2)) timer = set_ahead(&host, &guest, edgy_size() + 1);
-
-      bool is_moving = random_below(3) == 0;
-      if (is_moving) pause_guest(&host, &guest, &timer, 1);
-
-      // The value is at any distance from the counter or the deadline, and often 0 or 2^63.
-      uint64_t from = random_below(2) ? guest.ticks : guest.asked, distance = edgy_size() + random_below(3) - 1;
-      set_counter(&host, &guest, &timer, 1, random_below(2) ? from + distance : from - distance);
-      check_mover(&host, &guest, &timer);
-      if (!is_moving) continue;
-
-      save_and_restore(&guest, &timer, 1);
-      host = new_host(edgy_size(), random_below(UINT64_MAX));
-      resume_guest(&host, &guest, &timer, 1, random_below(2) * edgy_size());
-      check_mover(&host, &guest, &timer);
-    }
-  }
-}
-
-static void test_arming_again_after_the_counter_is_set(void) {
-  for (int i = 0; i < 100000; i++) {
-    Host host = new_host(edgy_size(), random_below(UINT64_MAX));
-    Mover guest = new_mover(&host, random_below(UINT64_MAX), edgy_size());
-    deadlines_Timer timer = set_ahead(&host, &guest, random_below(2) ? (__int128)edgy_size() : -(__int128)edgy_size());
-    uint64_t deadline = guest.asked, ticks = edgy_size();
-    move_to(&host, host.ticks + ticks);
-    run_for(&guest, ticks);
-    guest.asked = deadline;  // Only its value matters now, which `run_for` may not have kept.
-
-    bool is_pausing = random_below(2);
-    if (is_pausing) pause_guest(&host, &guest, &timer, 1);
-    timer.is_armed = false;
-    set_counter(&host, &guest, &timer, 1, random_below(2) ? deadline + edgy_size() : deadline - edgy_size());
-    if (is_pausing) resume_guest(&host, &guest, &timer, 1, 0);
-    timer.is_armed = true;
-    check_mover(&host, &guest, &timer);
-  }
 }
 
 #define CHECK_FAILS(Result, call, reason)                                                     \
@@ -734,14 +644,10 @@ int main(void) {
   test_wrapping_guests(3 * GHZ);
   test_wrapping_guests(HALF_RANGE - 25);
   test_limits();
-  test_random_deadlines();
   test_distant_deadline();
   test_zeroed_clock_and_guest();
   test_a_million_timers();
   test_cpus_sharing_a_clock();
-  test_random_moves();
-  test_random_counter_values();
-  test_arming_again_after_the_counter_is_set();
   test_refusals();
   test_untrusted_numbers();
   test_moving_a_million_timers();
