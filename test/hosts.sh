@@ -44,7 +44,7 @@ fi
 objcopy -R '.init_array*' dist/deadlines.o dist/deadlines_oldest.o
 
 # The tests call every export, so this covers the header's inline functions too.
-for name in tests random_tests trap_tests; do
+for name in tests random_tests thread_tests trap_tests; do
   for library in deadlines deadlines_oldest; do
     cc $flags $hypervisor_flags hosts/c/$name.c dist/$library.o -pthread -o dist/$name
     dist/$name

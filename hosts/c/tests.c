@@ -1,5 +1,4 @@
 // Tests the library through its C interface.
-#include <pthread.h>
 #include <stdio.h>
 #include <stdlib.h>
 #include "deadlines.h"
@@ -208,9 +207,6 @@ static void test_limits(void) {
   }
 }
 
-// Gives a number from 1 to 2^63 - 1, with any count of bits.
-static uint64_t random_size(void) { return 1 + random_below((HALF_RANGE - 1) >> random_below(63)); }
-
 static void test_distant_deadline(void) {
   Host host = new_host(3 * GHZ, 1000);
   Guest guest = new_guest(0, 32768);
@@ -264,59 +260,6 @@ static void test_a_million_timers(void) {
 
   deadlines_Next next = next_timer(&host, timers, COUNT);
   CHECK(next.kind == deadlines_Next_pending && next.pending.index == EARLIEST);
-}
-
-// Several CPUs share one clock and one array of timers as README.md says: a change to either is made
-// alone, and the other calls overlap.
-enum { CPUS = 4, INTERRUPTS = 20000, TICKS_BETWEEN = 1001 };
-static Host shared_host;
-static Guest cpu_guests[CPUS];
-static GuestTicks cpu_asked[CPUS];
-static deadlines_Timer cpu_timers[CPUS];
-static pthread_rwlock_t lock = PTHREAD_RWLOCK_INITIALIZER;
-
-static bool has_reached_deadline(int64_t cpu) {
-  return cpu_timers[cpu].is_armed && guest_ticks_at(&shared_host, &cpu_guests[cpu], shared_host.ticks) >= cpu_asked[cpu];
-}
-
-static void *run_cpu(void *guest) {
-  int64_t cpu = (Guest *)guest - cpu_guests;
-  for (int i = 0; i < INTERRUPTS; i++) {
-    pthread_rwlock_wrlock(&lock);
-    for (int other = 0; other < CPUS; other++) {
-      if (has_reached_deadline(other)) cpu_timers[other].is_armed = false;
-    }
-    move_to(&shared_host, shared_host.ticks + TICKS_BETWEEN);
-    cpu_asked[cpu] = guest_ticks_at(&shared_host, guest, shared_host.ticks + random_below(4 * CPUS * TICKS_BETWEEN));
-    cpu_timers[cpu] = arm(&shared_host, guest, cpu_asked[cpu]);
-    pthread_rwlock_unlock(&lock);
-
-    pthread_rwlock_rdlock(&lock);
-    for (int ahead = -4; ahead <= 4; ahead++) check_deadline(&shared_host, guest, ahead);
-
-    deadlines_Next next = next_timer(&shared_host, cpu_timers, CPUS);
-    if (next.kind == deadlines_Next_due) {
-      CHECK(has_reached_deadline(next.due));
-    } else {
-      CHECK(next.kind == deadlines_Next_pending);
-      for (int other = 0; other < CPUS; other++) CHECK(!has_reached_deadline(other));
-    }
-    pthread_rwlock_unlock(&lock);
-  }
-  return NULL;
-}
-
-static void test_cpus_sharing_a_clock(void) {
-  const uint64_t total = CPUS * INTERRUPTS * TICKS_BETWEEN;
-  shared_host = new_host(3 * GHZ, 0 - total / 2);
-
-  pthread_t cpus[CPUS];
-  for (int i = 0; i < CPUS; i++) cpu_guests[i] = new_guest(random_below(UINT64_MAX), random_size());
-  for (int i = 0; i < CPUS; i++) CHECK(pthread_create(&cpus[i], NULL, run_cpu, &cpu_guests[i]) == 0);
-  for (int i = 0; i < CPUS; i++) CHECK(pthread_join(cpus[i], NULL) == 0);
-
-  deadlines_HostTime end = deadlines_HostClock_now(&shared_host.clock);
-  CHECK(end.wraps == 1 && end.counter == total / 2);
 }
 
 // A guest that can be paused and moved, with a model of its time and of what one timer asked for.
@@ -535,106 +478,6 @@ static void test_setting_a_counter_with_a_million_timers(void) {
   }
 }
 
-// Each CPU keeps pausing and resuming its own guest, and setting its counter, while the others do
-// too, under the same lock.
-static Mover cpu_movers[CPUS];
-
-static void *run_pausing_cpu(void *mover) {
-  Mover *guest = mover;
-  deadlines_Timer *timer = &cpu_timers[guest - cpu_movers];
-  for (int i = 0; i < INTERRUPTS; i++) {
-    pthread_rwlock_wrlock(&lock);
-    move_to(&shared_host, shared_host.ticks + TICKS_BETWEEN);
-    for (int cpu = 0; cpu < CPUS; cpu++) run_for(&cpu_movers[cpu], TICKS_BETWEEN);
-    if (is_due(guest) && random_below(2)) *timer = set_ahead(&shared_host, guest, random_below(10 * TICKS_BETWEEN));
-    if (random_below(4) == 0) {
-      set_counter(&shared_host, guest, timer, 1, guest->ticks + random_below(10 * TICKS_BETWEEN) - 5 * TICKS_BETWEEN);
-    }
-    if (guest->is_paused) {
-      resume_guest(&shared_host, guest, timer, 1, random_below(TICKS_BETWEEN));
-    } else {
-      pause_guest(&shared_host, guest, timer, 1);
-    }
-    pthread_rwlock_unlock(&lock);
-
-    pthread_rwlock_rdlock(&lock);
-    check_mover(&shared_host, guest, timer);
-    deadlines_Next next = next_timer(&shared_host, cpu_timers, CPUS);
-    if (next.kind == deadlines_Next_due) {
-      CHECK(is_due(&cpu_movers[next.due]));
-    } else {
-      for (int cpu = 0; cpu < CPUS; cpu++) CHECK(!is_due(&cpu_movers[cpu]));
-    }
-    pthread_rwlock_unlock(&lock);
-  }
-  return NULL;
-}
-
-static void test_cpus_pausing_their_guests(void) {
-  shared_host = new_host(3 * GHZ, 0 - (uint64_t)INTERRUPTS * TICKS_BETWEEN);
-  for (int i = 0; i < CPUS; i++) {
-    cpu_movers[i] = new_mover(&shared_host, random_below(UINT64_MAX), 1 + random_below(6 * GHZ));
-    cpu_timers[i] = set_ahead(&shared_host, &cpu_movers[i], 1);
-  }
-
-  pthread_t cpus[CPUS];
-  for (int i = 0; i < CPUS; i++) CHECK(pthread_create(&cpus[i], NULL, run_pausing_cpu, &cpu_movers[i]) == 0);
-  for (int i = 0; i < CPUS; i++) CHECK(pthread_join(cpus[i], NULL) == 0);
-}
-
-// One CPU keeps setting a timer while another pauses and resumes its guest. Neither holds the lock
-// for more than one call.
-static struct {
-  pthread_mutex_t lock;
-  Host host;
-  Mover guest;
-  deadlines_Timer timer;
-  bool was_set, is_over;
-} race = {.lock = PTHREAD_MUTEX_INITIALIZER};
-
-#define WITH_LOCK(...)                \
-  do {                                \
-    pthread_mutex_lock(&race.lock);   \
-    __VA_ARGS__;                      \
-    pthread_mutex_unlock(&race.lock); \
-  } while (0)
-
-static void check_race(void) {
-  deadlines_Next next = next_timer(&race.host, &race.timer, 1);
-  if (race.guest.is_paused || !race.was_set) {
-    CHECK(next.kind == deadlines_Next_idle);
-  } else {
-    CHECK(next.kind == deadlines_Next_pending && next.pending.counter == 334);
-  }
-}
-
-static void *keep_pausing(void *unused) {
-  for (bool is_over = false; !is_over;) {
-    WITH_LOCK(pause_guest(&race.host, &race.guest, &race.timer, 1));
-    WITH_LOCK(check_race());
-    WITH_LOCK(resume_guest(&race.host, &race.guest, &race.timer, 1, 0));
-    WITH_LOCK(check_race(); is_over = race.is_over);
-  }
-  return unused;
-}
-
-static void test_setting_a_timer_while_another_cpu_pauses(void) {
-  race.host = new_host(1000, 0);
-  race.guest = new_mover(&race.host, 0, 300);
-  move_to(&race.host, 15);
-  run_for(&race.guest, 15);
-
-  pthread_t other;
-  CHECK(pthread_create(&other, NULL, keep_pausing, NULL) == 0);
-  for (int i = 0; i < 1000000; i++) {
-    WITH_LOCK(deadlines_HostClock_set_timer(&race.host.clock, &race.guest.handle, &race.timer, 100); race.was_set = true);
-    WITH_LOCK(check_race());
-  }
-
-  WITH_LOCK(race.is_over = true);
-  CHECK(pthread_join(other, NULL) == 0);
-}
-
 int main(void) {
   test_order_across_a_wrap();
   test_bad_frequencies();
@@ -647,13 +490,10 @@ int main(void) {
   test_distant_deadline();
   test_zeroed_clock_and_guest();
   test_a_million_timers();
-  test_cpus_sharing_a_clock();
   test_refusals();
   test_untrusted_numbers();
   test_moving_a_million_timers();
   test_setting_a_counter_with_a_million_timers();
-  test_cpus_pausing_their_guests();
-  test_setting_a_timer_while_another_cpu_pauses();
   puts("The C tests passed.");
   return 0;
 }
