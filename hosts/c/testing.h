@@ -11,6 +11,8 @@
     }                                                                           \
   } while (0)
 
+#define LENGTH(array) (sizeof(array) / sizeof *(array))
+
 static inline uint64_t random_below(uint64_t limit) {
   static uint64_t state = 1;
   state ^= state << 13;
