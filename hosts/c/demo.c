@@ -30,8 +30,10 @@ typedef struct Host {
   deadlines_HostClock clock;
   deadlines_Guest guests[GUESTS];
   deadlines_Timer timers[GUESTS];
-  void (*run_guest_handler)(struct Host *host, int64_t index);
   int firings;
+
+  // This is only a pointer so that demo_tests.c can put in guests that misbehave. A real host needs none.
+  void (*run_guest_handler)(struct Host *host, int64_t index);
 } Host;
 
 static void set_next_period(Host *host, int64_t index);
@@ -75,31 +77,52 @@ static void fire(Host *host, int64_t index) {
   host->firings++;
 }
 
-// Fires the timers that are due, runs their guests, and arms the real timer for the next.
-static void serve_timers(Host *host) {
-  deadlines_TimerSlice all = {host->timers, GUESTS};
-  deadlines_Next next;
-  bool has_fired[GUESTS] = {0};
-  while ((next = deadlines_HostClock_next_timer(&host->clock, all)).kind == deadlines_Next_due) {
+static deadlines_Next next_timer(const Host *host) {
+  return deadlines_HostClock_next_timer(&host->clock, (deadlines_TimerSlice){host->timers, GUESTS});
+}
+
+// Disarms and fires each timer that's due, and notes which they were.
+static void fire_due_timers(Host *host, bool has_fired[GUESTS]) {
+  for (deadlines_Next next = next_timer(host); next.kind == deadlines_Next_due; next = next_timer(host)) {
     host->timers[next.due].is_armed = false;
     fire(host, next.due);
     has_fired[next.due] = true;
   }
+}
 
-  // No guest runs until they've all fired. One that kept setting a passed deadline would always be next.
+static void run_guests(Host *host, const bool has_fired[GUESTS]) {
   for (int i = 0; i < GUESTS; i++) {
     if (has_fired[i]) host->run_guest_handler(host, i);
   }
+}
 
-  // A timer that's due again waits for the next interrupt, which comes at once. Even with no timer
-  // in sight, the clock needs a reading before half the range has gone by.
-  next = deadlines_HostClock_next_timer(&host->clock, all);
-  uint64_t now = deadlines_HostClock_now(&host->clock).counter, next_reading = now + (UINT64_C(1) << 62);
-  bool is_soon = next.kind == deadlines_Next_pending && deadlines_is_before(next.pending.counter, next_reading);
-  host->cpu.compare = next.kind == deadlines_Next_due ? now : is_soon ? next.pending.counter : next_reading;
+// Returns the value of the counter at which the host needs its next interrupt.
+static uint64_t next_interrupt(const Host *host) {
+  deadlines_Next next = next_timer(host);
+  uint64_t now = deadlines_HostClock_now(&host->clock).counter;
 
-  // This counter stands still during the handler, but a real one may have passed `compare` by now.
-  // A timer that only fires on equality would miss that, so its host has to check here.
+  // A timer that's due again waits for the next interrupt, which comes at once.
+  if (next.kind == deadlines_Next_due) return now;
+
+  // Even with no timer in sight, the clock needs a reading before half the range has gone by.
+  uint64_t next_reading = now + (UINT64_C(1) << 62);
+  if (next.kind == deadlines_Next_pending && deadlines_is_before(next.pending.counter, next_reading)) {
+    return next.pending.counter;
+  }
+  return next_reading;
+}
+
+// This counter stands still during the handler, but a real one may have passed `compare` by now.
+// A timer that only fires on equality would miss that, so its host has to check here.
+static void program_real_timer(Host *host, uint64_t compare) { host->cpu.compare = compare; }
+
+// Ends each interrupt or trap. No guest runs until every due timer has fired, since one that kept
+// setting a passed deadline would always be next.
+static void serve_timers(Host *host) {
+  bool has_fired[GUESTS] = {0};
+  fire_due_timers(host, has_fired);
+  run_guests(host, has_fired);
+  program_real_timer(host, next_interrupt(host));
 }
 
 static void run_for_firings(Host *host, int count) {
