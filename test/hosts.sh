@@ -57,3 +57,12 @@ diff hosts/c/demo.expected dist/demo.txt
 
 cc $flags hosts/c/demo_tests.c dist/deadlines.o -o dist/demo_tests
 dist/demo_tests > /dev/null
+
+# README.md's example is example.c, and its commands build it and print what it shows.
+readme_block() { sed -n "/^\`\`\`$1\$/,/^\`\`\`\$/p" README.md | sed '1d;$d'; }
+readme_block c | diff - hosts/c/example.c
+cc $flags -fsyntax-only hosts/c/example.c
+rm -f dist/example
+sh -ec "$(readme_block sh)" > /dev/null
+dist/example > dist/example.txt
+readme_block text | diff - dist/example.txt
