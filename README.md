@@ -186,7 +186,7 @@ Restoring checks the saved numbers. A null `read_counter` traps, and so does a c
 ### Compiling it into a hypervisor
 A hypervisor is usually compiled with `-mgeneral-regs-only` or `-mno-sse`. Then add `-include hosts/c/no_sse.h` for deadlines_rt.c, and for each file that includes deadlines.h.
 
-The header asks for 72 KB of stack, but nearly all of that is margin. If an interrupt's stack is smaller, start from `deadlines_stet_own_stack`, which is 400 bytes on x86-64 (288 without `set_guest_counter`, and 144 without `pause` and `resume` too), and add what your `read_counter` and the header's inline functions take.
+The header asks for 72 KB of stack, but nearly all of that is margin. If an interrupt's stack is smaller, start from `deadlines_stet_own_stack`, which is 384 bytes on x86-64 (288 without `set_guest_counter`, and 144 without `pause` and `resume` too), and add what your `read_counter` and the header's inline functions take.
 
 ### Speed
 On one x86-64 machine, a conversion or `set_timer` took 23 ns. `next_timer` looks at every timer, and took 1.6 ns for each of 10,000, or 3.8 ns for each of a million. Each timer that fires needs a `next_timer` of its own, so firing many at once takes quadratic time: about 2 ms for 1,000, 0.3 s for 10,000 and up to a minute for 100,000. A long catch-up, or a counter that's set ahead, can make all of a guest's timers due at once.

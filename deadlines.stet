@@ -14,7 +14,7 @@ part src/terms, src/promises, src/lemmas
 
 import ./src/counter { half_range, range, shown }
 import ./src/host_time {
-  Countdown, HostTime, end_of_time, limit_overdue, most_overdue, paused_end_of_time,
+  Countdown, HostTime, end_of_time, limit_overdue, most_overdue, paused_end_of_time, paused_lead,
 }
 import ./src/scaling {
   BadFrequency, Elapsed, Hertz, HertzOrZero, divides_as, left_over, whole_ticks,

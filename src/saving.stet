@@ -134,12 +134,8 @@ export fn restore_timer(saved: SavedTimer) -> Timer fails BadSave {
   }
 
   if saved.is_armed > 1 { fail :bad_is_armed }
-  ticks = i128(saved.ahead_high) * range + saved.ahead_low
-  deadline = if ticks == saved_end_of_time {
-    paused_end_of_time
-  } else {
-    HostTime.paused(Countdown.of(ticks) else fail :too_far_ahead)
-  }
-
+  deadline = HostTime { wraps: saved.ahead_high, counter: saved.ahead_low, lead: paused_lead }
+  ticks = deadline.raw_ticks()
+  if Countdown.of(ticks) is none and ticks != saved_end_of_time { fail :too_far_ahead }
   Timer { is_armed: saved.is_armed == 1, deadline }
 }
