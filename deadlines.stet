@@ -1,9 +1,10 @@
-// Keeps the timer deadlines of a hypervisor's guests, for a host that's written in C.
+// Keeps the timer deadlines of a hypervisor's guests, for a host that's written in C. This file
+// has the main call, `set_timer`, and lists the parts that have the rest.
 
 // A panic in an interrupt handler would take down the host and all of its guests.
 must not panic
 
-// The calls that every host makes.
+// The other calls that every host makes.
 part src/clock, src/guest, src/converting, src/firing
 
 // The calls that pause a guest, move it to another host and set its counter.
@@ -20,3 +21,13 @@ import ./src/scaling {
   BadFrequency, Elapsed, Hertz, HertzOrZero, divides_as, left_over, whole_ticks,
 }
 import ./src/earliest { Timer, find_earliest, is_earliest, zeroed_timer }
+
+// Sets one of a guest's timers for `deadline`, as `convert` judges it, and arms it. The guest may
+// be paused. Call `next_timer` afterwards.
+export fn HostClock.set_timer(self, guest: Guest, edit timer: Timer, deadline: u64) {
+  claim never allocates
+  claim never frees
+  claim timer.is_armed and timer.deadline == @convert(guest, deadline)
+
+  timer = Timer { is_armed: true, deadline: @convert(guest, deadline) }
+}

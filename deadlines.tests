@@ -1,5 +1,5 @@
-// What the tests of every part share, and then a model of the whole library. Each part's own tests
-// are beside it, in src/.
+// What the tests of every part share, the tests of `set_timer`, and a model of the whole library.
+// Each part's own tests are beside it, in src/.
 
 import big { Integer }
 
@@ -78,6 +78,48 @@ fn low_bits(n: Integer) -> u64 {
 fn model_ticks(clock: HostClock, guest: Guest, host_ticks: i128) -> Integer {
   parts = whole(host_ticks).mul(whole(guest.hz)).add(whole(guest.phase))
   floor_ratio(parts, Hertz(clock.hz)).add(whole(guest.offset))
+}
+
+// ---- Setting a timer ----
+
+test "setting a timer is converting, storing and arming, whatever it held" (
+  clock: HostClock,
+  guest: Guest,
+  was: Timer,
+  deadline: u64,
+) {
+  var timer = was
+  clock.set_timer(guest, edit timer, deadline)
+  expect timer == Timer { is_armed: true, deadline: clock.convert(guest, deadline) }
+}
+
+test "a timer that's set during a pause is pending once its guest resumes" {
+  var rig = usual_rig([])
+  rig.timers.push(zeroed_timer)
+  rig.update(15)
+  rig.pause()
+  rig.set_timer(0, 100)
+  rig.resume()
+  expect rig.next() == pending(0, 334)
+}
+
+test "a timer that's set just before a pause doesn't fire during it" {
+  var rig = usual_rig([])
+  rig.timers.push(zeroed_timer)
+  rig.update(15)
+  rig.set_timer(0, 100)
+  rig.pause()
+  rig.update(334)
+  expect rig.next() == :idle
+}
+
+test "a timer that's set just before its counter is set follows that counter" {
+  var rig = usual_rig([])
+  rig.timers.push(zeroed_timer)
+  rig.update(15)
+  rig.set_timer(0, 100)
+  rig.set_counter(0)
+  expect rig.next() == pending(0, 347)
 }
 
 // ---- A model of any run of pauses, moves, timers and settings of the counter ----

@@ -1,4 +1,4 @@
-// Converts a guest's deadline into a time on the host, and sets a timer for it.
+// Converts a guest's deadline into a time on the host.
 
 part of deadlines
 
@@ -57,14 +57,4 @@ export fn HostClock.convert(self, guest: Guest, deadline: u64) -> HostTime {
   proof measured_from(guest, @hz, @elapsed, converted)
   proof divides_as(wait.ticks * guest.hz + position.phase - wait.lead, @hz, ahead, 0)
   converted
-}
-
-// Sets one of a guest's timers for `deadline`, as `convert` judges it, and arms it. The guest may
-// be paused. Call `next_timer` afterwards.
-export fn HostClock.set_timer(self, guest: Guest, edit timer: Timer, deadline: u64) {
-  claim never allocates
-  claim never frees
-  claim timer.is_armed and timer.deadline == @convert(guest, deadline)
-
-  timer = Timer { is_armed: true, deadline: @convert(guest, deadline) }
 }

@@ -66,50 +66,10 @@ test "conversion is exact at every combination of limits" {
   }
 }
 
-test "setting a timer is converting, storing and arming, whatever it held" (
-  clock: HostClock,
-  guest: Guest,
-  was: Timer,
-  deadline: u64,
-) {
-  var timer = was
-  clock.set_timer(guest, edit timer, deadline)
-  expect timer == Timer { is_armed: true, deadline: clock.convert(guest, deadline) }
-}
-
 test "all ones is an ordinary deadline" {
   var rig = usual_rig([top])
   expect rig.next() == :due(0)
   rig.set_counter(top - 9)
   rig.set_timer(0, top)
   expect rig.next() == pending(0, 30)
-}
-
-test "a timer that's set during a pause is pending once its guest resumes" {
-  var rig = usual_rig([])
-  rig.timers.push(zeroed_timer)
-  rig.update(15)
-  rig.pause()
-  rig.set_timer(0, 100)
-  rig.resume()
-  expect rig.next() == pending(0, 334)
-}
-
-test "a timer that's set just before a pause doesn't fire during it" {
-  var rig = usual_rig([])
-  rig.timers.push(zeroed_timer)
-  rig.update(15)
-  rig.set_timer(0, 100)
-  rig.pause()
-  rig.update(334)
-  expect rig.next() == :idle
-}
-
-test "a timer that's set just before its counter is set follows that counter" {
-  var rig = usual_rig([])
-  rig.timers.push(zeroed_timer)
-  rig.update(15)
-  rig.set_timer(0, 100)
-  rig.set_counter(0)
-  expect rig.next() == pending(0, 347)
 }
